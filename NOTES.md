@@ -1,0 +1,24 @@
+# Notes
+
+## Open questions
+SPEC.md leaves these open. Each is followed by what the program does today.
+- **What is a share a share of?** Of the need, and not of the money spent. A part's cap and a
+  contract are percentages of that part's need. A supplier's cap is a percentage of all the needs
+  together, with each part valued at its lowest list price. A share of spending could be brought
+  under its cap by buying useless stock from someone else.
+- **What gives way when the policies conflict?** Never a capacity, a minimum order or a share cap.
+  Within those, contracts come first, then covering the need, then second sources, and then cost.
+  An award that falls short is still printed, with what it lacks.
+- **May an award buy more than is needed?** Yes, if a pack size, a minimum or a policy calls for it,
+  or if reaching a price break or a discount lowers the total. The surplus is given no value.
+- **How much makes a second source?** 10% of the part's need, unless the buyer sets another share.
+
+## Rules that must always hold
+1. Every quantity that I order is a whole number of packs, within the supplier's capacity.
+2. No order is below the supplier's minimum.
+3. A discount or a price break counts only when my order really reaches its threshold.
+4. No supplier gets more than its share cap, of one part or of the whole.
+5. I'm told of every need that's uncovered, every contract that isn't honored, and every critical
+   part that has no second source.
+6. What a policy is said to add is the difference from an award that I could really place without it.
+7. The search stays within my step budget, and the same input gives me the same answer.
