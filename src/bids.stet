@@ -1,4 +1,5 @@
 // What a supplier offers, and what it charges for a given amount.
+import json { Json }
 import ./amounts { Charge, Money, PackSize, Percent, Price, Units, share_rounded_down }
 
 // An order of at least `from` units pays this price for all of them.
@@ -26,6 +27,8 @@ pub data Supplier {
   discounts: List<Discount> = [],
   share_cap: Percent? = none,  // The most that it may supply of all the needs together.
 } where discounts_only_grow(discounts), "a larger total can't have a smaller discount"
+
+Supplier is Json
 
 // Pricing takes the best tier that's reached, in whatever order they're listed. So it would
 // silently ignore a tier that made things worse, and these two refuse one.

@@ -1,0 +1,112 @@
+// A tender is the whole problem: the year's needs, the suppliers' bids and the buyer's policies.
+import json { Json }
+import unicode
+import ./amounts { Percent, Units }
+import ./bids { Supplier }
+
+pub data Part {
+  name: Text,
+  need: Units,
+  is_critical: Bool = false,   // A critical part should have a second source.
+  share_cap: Percent? = none,  // The most of the need that any one supplier may get.
+}
+
+Part is Json { is_critical as "critical" }
+
+// Elsewhere, a part or a supplier is named by its position in these lists.
+pub type Tender {
+  pub readonly parts: List<Part>,
+  pub readonly suppliers: List<Supplier>,
+  pub readonly source_share: Percent,  // How much of a need makes a supplier count as a source.
+}
+
+const default_source_share: Percent = 10
+
+// In hundredths of a cent, this much still fits in an Int nine times over.
+const max_worth = 100_000_000_000_000
+
+pub type TenderError =
+  | blank_name
+  | repeated_name(Text)
+  | unknown_part(supplier: Text, part: Text)
+  | too_large
+
+TenderError is Shown {
+  fn text(self) -> Text {
+    match self {
+      :blank_name => "a part or a supplier has a blank name"
+      :repeated_name(name) => "\"{name}\" is listed twice"
+      :unknown_part(supplier, part) => "{supplier} quotes for \"{part}\", which isn't in the parts"
+      :too_large => "the needs and capacities together are worth over {max_worth.with_commas()}"
+    }
+  }
+}
+
+pub fn Tender.new(
+  take parts: List<Part>,
+  take suppliers: List<Supplier>,
+  source_share: Percent = default_source_share,
+) -> Tender {
+  check_names(parts.map(part => part.name))
+  check_names(suppliers.map(supplier => supplier.name))
+
+  part_names = Set.of(parts.map(part => part.name))
+  for supplier in suppliers {
+    for name, _ in supplier.quotes {
+      if not part_names.has(name) { fail TenderError.unknown_part(supplier.name, name) }
+    }
+  }
+
+  tender = Tender { parts, suppliers, source_share }
+  if tender.worth() > i128(max_worth) * 10_000 { fail TenderError.too_large }
+  tender
+}
+
+// Names that differ only in case count as the same, so that nobody is her own second source.
+fn check_names(names: [Text]) {
+  var seen = Set<Text>()
+  for name in names {
+    key = unicode.name_key(name)
+    if key.is_empty() { fail TenderError.blank_name }
+    if not seen.add(key) { fail TenderError.repeated_name(name) }
+  }
+}
+
+// No cost or value in any award is above this, in hundredths of a cent.
+fn Tender.worth(self) -> i128 {
+  var worth: i128 = 0
+  for part in @parts { worth += i128(part.need) * @unit_value(part) }
+  for supplier in @suppliers {
+    worth += i128(supplier.freight.units) * 100
+    for _, quote in supplier.quotes {
+      worth += i128(quote.capacity) * quote.price.units
+      worth += i128(quote.capacity / quote.pack_size) * quote.freight_per_pack.units * 100
+    }
+  }
+
+  worth
+}
+
+// What one unit counts for in a supplier's share of all the needs: the part's lowest list price, in
+// hundredths of a cent. It's 0 if nobody quotes for the part.
+pub fn Tender.unit_value(self, part: Part) -> Int {
+  claim result >= 0
+
+  @suppliers.filter_map(supplier => supplier.quotes.get(part.name)?.price.units).min() else 0
+}
+
+pub fn Tender.value_of_needs(self) -> Int { @parts.sum(part => part.need * @unit_value(part)) }
+
+data TenderFile {
+  parts: List<Part>,
+  suppliers: List<Supplier>,
+  second_source_share: Percent = default_source_share,
+}
+
+TenderFile is Json
+
+// An unknown field is refused, since a misspelled cap would otherwise be dropped without a word.
+pub fn from_json(text: [u8]) -> Tender {
+  TenderFile { parts, suppliers, second_source_share } = json.decode_strict<TenderFile>(text)
+  Tender.new(parts, suppliers, second_source_share)
+}

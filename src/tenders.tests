@@ -1,0 +1,58 @@
+const bolts = `{"name": "bolt", "need": 100}`
+
+fn with_quotes(quotes: Str, parts: Str = bolts) -> Tender {
+  from_json(
+    `{"parts": [` + parts + `], "suppliers": [{"name": "Acme", "quotes": {` + quotes + `}}]}`
+  )
+}
+
+test "a quote needs only a price and a capacity" {
+  tender = with_quotes(`"bolt": {"price": 0.125, "capacity": 500}`)
+  quote = try tender.suppliers[0].quotes.get("bolt")
+  expect quote.price == 0.125 and quote.pack_size == 1 and quote.promised_share == 0
+  expect tender.source_share == 10
+}
+
+test "a part is valued at its lowest list price, or at nothing if nobody quotes for it" {
+  tender = from_json(`
+    {"parts": [{"name": "bolt", "need": 100}, {"name": "nut", "need": 7}],
+     "suppliers": [
+      {"name": "Acme", "quotes": {"bolt": {"price": 3, "capacity": 1}}},
+      {"name": "Bell", "quotes": {"bolt": {"price": 2, "capacity": 1}}},
+      {"name": "Cole", "quotes": {}}
+    ]}
+    `)
+  expect tender.parts.map(part => tender.unit_value(part)) == [20_000, 0]
+  expect tender.value_of_needs() == 2_000_000
+}
+
+test "names have to be distinct, and quotes have to be for listed parts" {
+  expect with_quotes("", bolts + `, {"name": "Bolt ", "need": 1}`) fails :repeated_name("Bolt ")
+  expect with_quotes("", `{"name": " ", "need": 1}`) fails :blank_name
+  expect with_quotes(`"nut": {"price": 1, "capacity": 1}`) fails :unknown_part("Acme", "nut")
+
+  acme = Supplier { name: "Acme", quotes: Map() }
+  expect Tender.new([], [acme, acme]) fails :repeated_name("Acme")
+}
+
+test "a field that's misspelled, repeated or out of range is refused" {
+  quote = each(
+    `{"price": 1, "capacity": 1, "promised": 30}`,
+    `{"price": 1, "capacity": 1}, "bolt": {"price": 2, "capacity": 1}`,
+    `{"price": 0, "capacity": 1}`,
+    `{"price": 0.00015, "capacity": 1}`,
+    `{"price": 1, "capacity": -1}`,
+    `{"price": 1, "capacity": 1, "pack_size": 0}`,
+    `{"price": 1, "capacity": 1, "promised_share": 100.01}`,
+    `{"price": 1, "capacity": 1, "breaks": [{"from": 5, "price": 2}]}`,
+  )
+  expect with_quotes(`"bolt": ` + quote) fails json.Error { .. }
+}
+
+test "a tender whose sums could overflow is refused" {
+  expect with_quotes(`"bolt": {"price": 100, "capacity": 999999999900}`).parts.size == 1
+  expect with_quotes(`"bolt": {"price": 100, "capacity": 999999999901}`) fails :too_large
+  expect with_quotes(
+    `"bolt": {"price": 1, "capacity": 1000, "freight_per_pack": 1000000000000}`
+  ) fails :too_large
+}
