@@ -1,0 +1,88 @@
+// One supplier's order: whether the supplier would take it, and what it would cost.
+import ./amounts { Money }
+import ./bids { Supplier }
+import ./tenders { Part }
+
+pub data Line { units: Int, goods: Money, freight: Money }
+
+pub data Order {
+  lines: List<Line>,  // There's one for each part, even if none of it is ordered.
+  goods: Money,
+  discount: Money,
+  freight: Money,
+}
+
+pub fn Order.is_placed(self) -> Bool { @lines.any(line => line.units > 0) }
+
+pub fn Order.total(self) -> Money { @goods - @discount + @freight }
+
+// A way in which an order goes against the supplier's bid.
+pub type Refusal =
+  | not_quoted(part: Text)
+  | not_whole_packs(part: Text)
+  | over_capacity(part: Text)
+  | below_minimum_units(part: Text)
+  | below_minimum_order
+
+pub spec fn can_deliver(supplier: Supplier, part: Part, units: Int) -> Bool {
+  if units == 0 { return true }
+  quote = supplier.quotes.get(part.name) else return false
+  units % quote.pack_size == 0 and quote.minimum_units <= units <= quote.capacity
+}
+
+pub spec fn is_priced(line: Line, supplier: Supplier, part: Part) -> Bool {
+  if line.units <= 0 { return line.goods == 0 and line.freight == 0 }
+  quote = supplier.quotes.get(part.name) else return false
+  -50 < line.goods.units * 100 - line.units * quote.unit_price(line.units).units <= 50
+    and line.freight.units == line.units / quote.pack_size * quote.freight_per_pack.units
+}
+
+// Says that the supplier would take this order, and would bill exactly what it says.
+pub spec fn follows_bid(order: Order, supplier: Supplier, parts: [Part]) -> Bool {
+  is_placed = order.lines.any(line => line.units > 0)
+  order.lines.size == parts.size
+    and (every p, line in order.lines { can_deliver(supplier, parts[p], line.units) })
+    and (every p, line in order.lines { is_priced(line, supplier, parts[p]) })
+    and order.goods == order.lines.sum(line => line.goods)
+    and (not is_placed or order.goods >= supplier.minimum_order)
+    and order.discount.units
+      == order.goods.units * supplier.discount_rate(order.goods).units / 10_000
+    and order.freight.units
+      == order.lines.sum(line => line.freight.units)
+        + (if is_placed { supplier.freight.units } else { 0 })
+}
+
+fn price_line(supplier: Supplier, part: Part, units: Int) -> Line {
+  claim succeeds == can_deliver(supplier, part, units)
+  claim if succeeds { result.units == units and is_priced(result, supplier, part) }
+
+  if units == 0 { return Line { units, goods: 0, freight: 0 } }
+  quote = supplier.quotes.get(part.name) else fail Refusal.not_quoted(part.name)
+  if units % quote.pack_size != 0 { fail Refusal.not_whole_packs(part.name) }
+  if units > quote.capacity { fail Refusal.over_capacity(part.name) }
+  if units < quote.minimum_units { fail Refusal.below_minimum_units(part.name) }
+
+  packs = units / quote.pack_size
+  Line { units, goods: quote.goods(units), freight: quote.freight_per_pack * packs }
+}
+
+// Prices an order for `units[p]` of each part.
+pub fn price(supplier: Supplier, parts: [Part], units: [Int]) -> Order {
+  require units.size == parts.size
+  claim if succeeds { follows_bid(result, supplier, parts) }
+  claim if succeeds {
+    every p, line in result.lines { line.units == units[p] }
+  }
+
+  var lines = List<Line>()
+  for p, part in parts { lines.push(price_line(supplier, part, units[p])) }
+
+  goods = lines.sum(line => line.goods)
+  var freight = lines.sum(line => line.freight)
+  if lines.any(line => line.units > 0) {
+    if goods < supplier.minimum_order { fail Refusal.below_minimum_order }
+    freight += supplier.freight
+  }
+
+  Order { lines, goods, discount: supplier.discount(goods), freight }
+}
