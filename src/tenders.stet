@@ -90,7 +90,13 @@ fn Tender.worth(self) -> i128 {
 // What one unit counts for in a supplier's share of all the needs: the part's lowest list price, in
 // hundredths of a cent. It's 0 if nobody quotes for the part.
 pub fn Tender.unit_value(self, part: Part) -> Int {
-  claim result >= 0
+  claim result == 0 or any supplier in @suppliers {
+    supplier.quotes.get(part.name) is some(quote) and quote.price.units == result
+  }
+
+  claim every supplier in @suppliers {
+    if supplier.quotes.get(part.name) is some(quote) { 0 < result <= quote.price.units }
+  }
 
   @suppliers.filter_map(supplier => supplier.quotes.get(part.name)?.price.units).min() else 0
 }

@@ -1,0 +1,98 @@
+// The judge of every award. Whatever proposes the quantities, only `check` can make an Award.
+import ./amounts { Money, Percent, share_rounded_down }
+import ./orders { Order, Refusal, follows_bid }
+import ./tenders { Tender }
+
+// `units[s][p]` is how many units of part p are ordered from supplier s.
+pub type Quantities = List<List<Int>>
+
+pub type Award {
+  pub readonly orders: List<Order>,  // There's one for each supplier, even if it gets nothing.
+}
+
+pub fn Award.cost(self) -> Money { @orders.sum(order => order.total()) }
+
+pub fn Award.quantities(self) -> Quantities {
+  @orders.map(order => order.lines.map(line => line.units))
+}
+
+// A rule that no award may break.
+pub type Breach =
+  | refused(supplier: Text, Refusal)
+  | over_part_cap(supplier: Text, part: Text)
+  | over_supplier_cap(supplier: Text)
+
+pub spec fn is_within(cap: Percent?, amount: Int, of: Int) -> Bool {
+  percent = cap else return true
+  amount * 10_000 <= of * percent.units
+}
+
+pub spec fn keeps_caps(tender: Tender, s: Int, order: Order) -> Bool {
+  0 <= s < tender.suppliers.size
+    and order.lines.size == tender.parts.size
+    and (every p, part in tender.parts {
+      is_within(part.share_cap, order.lines[p].units, part.need)
+    })
+    and is_within(tender.suppliers[s].share_cap, value_of(tender, order), tender.value_of_needs())
+}
+
+// How much of all the needs this order supplies, to compare with `Tender.value_of_needs`.
+pub fn value_of(tender: Tender, order: Order) -> Int {
+  require order.lines.size == tender.parts.size
+
+  List
+    .filled_by(order.lines.size, p => order.lines[p].units * tender.unit_value(tender.parts[p]))
+    .sum()
+}
+
+fn exceeds(cap: Percent?, amount: Int, of: Int) -> Bool {
+  claim result == not is_within(cap, amount, of)
+
+  cap is some(percent) and amount > share_rounded_down(of, percent)
+}
+
+fn check_order(tender: Tender, s: Size, units: [Int]) -> Order {
+  claim if succeeds { follows_bid(result, tender.suppliers[s], tender.parts) }
+  claim if succeeds { keeps_caps(tender, s, result) }
+  claim if succeeds {
+    every p, line in result.lines { line.units == units[p] }
+  }
+
+  supplier = tender.suppliers[s]
+  order = orders.price(supplier, tender.parts, units) catch refusal {
+    fail Breach.refused(supplier.name, refusal)
+  }
+
+  for p, part in tender.parts {
+    if exceeds(part.share_cap, units[p], part.need) {
+      fail Breach.over_part_cap(supplier.name, part.name)
+    }
+  }
+
+  if exceeds(supplier.share_cap, value_of(tender, order), tender.value_of_needs()) {
+    fail Breach.over_supplier_cap(supplier.name)
+  }
+
+  order
+}
+
+pub spec fn is_lawful(tender: Tender, award: Award) -> Bool {
+  award.orders.size == tender.suppliers.size and every s, order in award.orders {
+    follows_bid(order, tender.suppliers[s], tender.parts) and keeps_caps(tender, s, order)
+  }
+}
+
+// Prices these quantities, or fails with the first rule that they break.
+pub fn check(tender: Tender, units: Quantities) -> Award {
+  require units.size == tender.suppliers.size
+  claim if succeeds { is_lawful(tender, result) }
+  claim if succeeds {
+    every s, order in result.orders {
+      every p, line in order.lines { line.units == units[s][p] }
+    }
+  }
+
+  var checked = List<Order>()
+  for s in 0..tender.suppliers.size { checked.push(check_order(tender, s, units[s])) }
+  Award { orders: checked }
+}

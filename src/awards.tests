@@ -1,0 +1,42 @@
+import ./bids { Quote, Supplier }
+import ./tenders { Part }
+
+// The needs are worth 2,000: half of that in bolts, and half in gears.
+fn capped(bolt_cap: Percent? = none, bell_cap: Percent? = none) -> Tender {
+  quotes: List<(Text, Quote)> = [
+    ("bolt", Quote { price: 1, capacity: 5000 }),
+    ("gear", Quote { price: 10, capacity: 500 }),
+  ]
+  dearer = quotes.map(((name, quote)) => (name, Quote { ..quote, price: quote.price * 2 }))
+  Tender.new(
+    [Part { name: "bolt", need: 1000, share_cap: bolt_cap }, Part { name: "gear", need: 100 }],
+    [
+      Supplier { name: "Acme", quotes: Map.of_pairs(quotes), freight: 7 },
+      Supplier { name: "Bell", quotes: Map.of_pairs(dearer), share_cap: bell_cap },
+    ],
+  )
+}
+
+test "an award costs the sum of its orders" {
+  award = check(capped(), [[1000, 40], [0, 60]])
+  expect award.cost() == 2607
+  expect award.quantities() == [[1000, 40], [0, 60]]
+}
+
+test "a supplier's refusal says whose it is" {
+  expect check(capped(), [[0, 0], [0, 501]]) fails :refused("Bell", :over_capacity("gear"))
+}
+
+test "a part's cap may be reached but not passed" {
+  expect check(capped(bolt_cap: 60.05), [[600, 100], [400, 0]]).cost() == 2407
+  expect check(capped(bolt_cap: 60.05), [[601, 100], [399, 0]]) fails :over_part_cap("Acme", "bolt")
+}
+
+test "a supplier's cap adds up its parts, each at its lowest list price" {
+  expect check(capped(bell_cap: 25), [[700, 80], [300, 20]]).cost() == 2507
+  expect check(capped(bell_cap: 25), [[699, 80], [301, 20]]) fails :over_supplier_cap("Bell")
+}
+
+test "buying surplus from someone else doesn't loosen a cap" {
+  expect check(capped(bell_cap: 25), [[5000, 500], [301, 20]]) fails :over_supplier_cap("Bell")
+}
