@@ -1,5 +1,6 @@
 // The judge of every award. Whatever proposes the quantities, only `check` can make an Award.
 import ./amounts { Money, Percent, share_rounded_down }
+import ./coverage { Coverage, tells_all }
 import ./orders { Order, Refusal, follows_bid }
 import ./tenders { Tender }
 
@@ -7,8 +8,29 @@ import ./tenders { Tender }
 pub type Quantities = List<List<Int>>
 
 pub type Award {
-  pub readonly orders: List<Order>,  // There's one for each supplier, even if it gets nothing.
+  pub readonly orders: List<Order>,       // There's one for each supplier, even if it gets nothing.
+  pub readonly coverage: List<Coverage>,  // There's one for each part.
 }
+
+// Of two awards, the one with the lower rank is better. The fields are compared in this order.
+pub data Rank { gaps: Gaps, cost: Money }
+pub data Gaps { owed: Int = 0, uncovered: Int = 0, missing_sources: Int = 0 }
+
+pub Rank is Ordered
+pub Gaps is Ordered
+
+pub fn Award.rank(self) -> Rank { Rank { gaps: @gaps(), cost: @cost() } }
+
+pub fn Award.gaps(self) -> Gaps {
+  Gaps {
+    owed: @coverage.sum(part => part.owed.sum()),
+    uncovered: @coverage.sum(part => part.uncovered),
+    missing_sources: @coverage.sum(part => part.missing_sources),
+  }
+}
+
+// True if every contract is honored, every need covered and every critical part has two sources.
+pub fn Award.is_complete(self) -> Bool { @gaps() == Gaps {} }
 
 pub fn Award.cost(self) -> Money { @orders.sum(order => order.total()) }
 
@@ -82,10 +104,18 @@ pub spec fn is_lawful(tender: Tender, award: Award) -> Bool {
   }
 }
 
+pub spec fn states_every_gap(tender: Tender, award: Award) -> Bool {
+  award.coverage.size == tender.parts.size
+    and every p, part in award.coverage { tells_all(part, tender, award.orders, p) }
+}
+
 // Prices these quantities, or fails with the first rule that they break.
 pub fn check(tender: Tender, units: Quantities) -> Award {
   require units.size == tender.suppliers.size
-  claim if succeeds { is_lawful(tender, result) }
+  claim if succeeds {
+    is_lawful(tender, result) and states_every_gap(tender, result)
+  }
+
   claim if succeeds {
     every s, order in result.orders {
       every p, line in order.lines { line.units == units[s][p] }
@@ -94,5 +124,7 @@ pub fn check(tender: Tender, units: Quantities) -> Award {
 
   var checked = List<Order>()
   for s in 0..tender.suppliers.size { checked.push(check_order(tender, s, units[s])) }
-  Award { orders: checked }
+  var parts = List<Coverage>()
+  for p in 0..tender.parts.size { parts.push(coverage.of_part(tender, checked, p)) }
+  Award { orders: checked, coverage: parts }
 }

@@ -40,3 +40,46 @@ test "a supplier's cap adds up its parts, each at its lowest list price" {
 test "buying surplus from someone else doesn't loosen a cap" {
   expect check(capped(bell_cap: 25), [[5000, 500], [301, 20]]) fails :over_supplier_cap("Bell")
 }
+
+// Acme has a contract for a quarter of the seals, which comes to 26 of them.
+fn seals(need: Int = 101, source_share: Percent = 10) -> Tender {
+  quote = Quote { price: 1, capacity: 500 }
+  promised = Quote { ..quote, promised_share: 25 }
+  Tender.new(
+    [Part { name: "seal", need, is_critical: true }],
+    [
+      Supplier { name: "Acme", quotes: Map.of_pairs([("seal", promised)]) },
+      Supplier { name: "Bell", quotes: Map.of_pairs([("seal", quote)]) },
+    ],
+    source_share,
+  )
+}
+
+test "each gap is stated, down to the last unit" {
+  expect check(seals(), [[26], [75]]).is_complete()
+  expect check(seals(), [[25], [76]]).gaps() == Gaps { owed: 1 }
+  expect check(seals(), [[26], [74]]).gaps() == Gaps { uncovered: 1 }
+  expect check(seals(), [[0], [0]]).gaps() == Gaps { owed: 26, uncovered: 101, missing_sources: 2 }
+}
+
+test "a token order isn't a second source, and no order never is" {
+  expect check(seals(), [[90], [11]]).is_complete()
+  expect check(seals(), [[91], [10]]).gaps() == Gaps { missing_sources: 1 }
+  expect check(seals(source_share: 0), [[101], [0]]).gaps() == Gaps { missing_sources: 1 }
+}
+
+test "a part that isn't needed lacks nothing" {
+  expect check(seals(need: 0), [[0], [0]]).is_complete()
+}
+
+test "contracts rank above the need, the need above a second source, and that above cost" {
+  best_first: List<Quantities> = [
+    [[26], [75]],
+    [[400], [400]],
+    [[101], [0]],
+    [[50], [50]],
+    [[25], [76]],
+  ]
+
+  expect best_first.map(units => check(seals(), units).rank()).is_sorted()
+}

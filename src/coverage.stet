@@ -1,0 +1,76 @@
+// How well a set of orders serves each part: its need, its contracts and its second source.
+import ./amounts { share_rounded_up }
+import ./bids { Supplier }
+import ./orders { Order }
+import ./tenders { Part, Tender }
+
+pub data Coverage {
+  bought: Int,
+  uncovered: Int,
+  owed: List<Int>,  // For each supplier, the units that a contract promises and it wasn't given.
+  missing_sources: Int,  // How far a critical part is from having two sources.
+}
+
+// The fewest units that honor the supplier's contract for this part. It's 0 if there's none.
+pub fn promised_units(supplier: Supplier, part: Part) -> Int {
+  claim match supplier.quotes.get(part.name) {
+    some(quote) => (result - 1) * 10_000 < part.need * quote.promised_share.units <= result * 10_000
+    none => result == 0
+  }
+
+  quote = supplier.quotes.get(part.name) else return 0
+  share_rounded_up(part.need, quote.promised_share)
+}
+
+// The fewest units that make a supplier count as a source of this part.
+pub fn source_units(tender: Tender, part: Part) -> Int {
+  claim every units: Int { (units >= result) == is_source(tender, part, units) }
+
+  max(1, share_rounded_up(part.need, tender.source_share))
+}
+
+spec fn is_source(tender: Tender, part: Part, units: Int) -> Bool {
+  units > 0 and units * 10_000 >= part.need * tender.source_share.units
+}
+
+pub fn sources_wanted(part: Part) -> Int {
+  if part.is_critical and part.need > 0 { 2 } else { 0 }
+}
+
+// Says that nothing which part p lacks is left out or overstated.
+pub spec fn tells_all(coverage: Coverage, tender: Tender, placed: [Order], p: Int) -> Bool {
+  if not 0 <= p < tender.parts.size or placed.size != tender.suppliers.size { return false }
+  part = tender.parts[p]
+  sources = placed.count(order => is_source(tender, part, units_of(order, p)))
+  coverage.bought == placed.sum(order => units_of(order, p))
+    and coverage.uncovered == max(0, part.need - coverage.bought)
+    and (coverage.missing_sources > 0) == (part.is_critical and part.need > 0 and sources < 2)
+    and coverage.owed.size == placed.size
+    and every s, owed in coverage.owed {
+      owed == max(0, promised_units(tender.suppliers[s], part) - units_of(placed[s], p))
+    }
+}
+
+spec fn units_of(order: Order, p: Int) -> Int { order.lines.get(p)?.units else 0 }
+
+pub fn of_part(tender: Tender, placed: [Order], p: Size) -> Coverage {
+  require placed.size == tender.suppliers.size, placed.all(order => p < order.lines.size)
+  claim tells_all(result, tender, placed, p)
+
+  part = tender.parts[p]
+  bought = placed.sum(order => order.lines[p].units)
+  enough = source_units(tender, part)
+  sources = placed.count(order => order.lines[p].units >= enough)
+
+  var owed = List<Int>()
+  for s, supplier in tender.suppliers {
+    owed.push(max(0, promised_units(supplier, part) - placed[s].lines[p].units))
+  }
+
+  Coverage {
+    bought,
+    uncovered: max(0, part.need - bought),
+    owed,
+    missing_sources: max(0, sources_wanted(part) - sources),
+  }
+}
