@@ -1,0 +1,181 @@
+// The search's working copy of an award. It keeps running totals, so that changing one quantity or
+// undoing a change takes the same short time however large the tender is.
+//
+// Nothing here is trusted: `awards.check` judges what the search ends up with.
+import ./amounts { Money, share_rounded_down }
+import ./awards { Gaps, Quantities, Rank }
+import ./bids { Quote, Supplier }
+import ./coverage { promised_units, source_units, sources_wanted }
+import ./tenders { Tender }
+
+// A quote that can be used, with how much of it the draft orders.
+pub data Offer {
+  supplier: Size,
+  part: Size,
+  quote: Quote,
+  least: Int,  // An order is either 0, or whole packs from `least` to `most` units.
+  most: Int,
+  promised: Int,
+  units: Int = 0,
+  goods: Money = 0,
+  freight: Money = 0,
+}
+
+// The smallest order of at least this many units, or else the largest that's allowed.
+pub fn Offer.at_least(self, units: Int) -> Int {
+  if units <= 0 { 0 } else { units.round_up(@quote.pack_size).clamp(@least, @most) }
+}
+
+// The largest order of at most this many units.
+pub fn Offer.at_most(self, units: Int) -> Int {
+  if units < @least { 0 } else { min(units - units % @quote.pack_size, @most) }
+}
+
+// The totals for one part.
+pub data Need {
+  units: Int,
+  unit_value: Int,
+  source_units: Int,
+  sources_wanted: Int,
+  offers: List<Size> = [],
+  bought: Int = 0,
+  sources: Int = 0,
+}
+
+// The totals for one supplier.
+pub data Account {
+  supplier: Supplier,
+  max_value: Int,
+  offers: List<Size> = [],
+  lines: Int = 0,
+  goods: Money = 0,
+  line_freight: Money = 0,
+  value: Int = 0,
+  bill: Money = 0,
+}
+
+pub fn Account.is_over_cap(self) -> Bool { @value > @max_value }
+
+pub fn Account.is_below_minimum(self) -> Bool { @lines > 0 and @goods < @supplier.minimum_order }
+
+pub type Draft {
+  pub readonly offers: List<Offer>,
+  pub readonly needs: List<Need>,
+  pub readonly accounts: List<Account>,
+  pub readonly gaps: Gaps,
+  undo_log: List<(Size, Int)>,  // Each offer that has changed, with the units that it had.
+}
+
+// Returns a draft that orders nothing.
+pub fn Draft.new(tender: Tender) -> Draft {
+  all_needs = tender.value_of_needs()
+  var accounts = tender.suppliers.map(supplier => Account {
+    supplier,
+    max_value: if supplier.share_cap is some(cap) {
+      share_rounded_down(all_needs, cap)
+    } else {
+      Int.max_value()
+    },
+  })
+
+  var offers = List<Offer>(), needs = List<Need>(), gaps = Gaps {}
+  for p, part in tender.parts {
+    var need = Need {
+      units: part.need,
+      unit_value: tender.unit_value(part),
+      source_units: source_units(tender, part),
+      sources_wanted: sources_wanted(part),
+    }
+
+    gaps.uncovered += need.units
+    gaps.missing_sources += need.sources_wanted
+    for s, supplier in tender.suppliers {
+      quote = supplier.quotes.get(part.name) else continue
+      promised = promised_units(supplier, part)
+      gaps.owed += promised
+
+      var most: Int = min(quote.capacity, accounts[s].max_value / need.unit_value)
+      if part.share_cap is some(cap) { most = min(most, share_rounded_down(part.need, cap)) }
+      most -= most % quote.pack_size
+      least = max(1, Int(quote.minimum_units)).round_up(quote.pack_size)
+      if least > most { continue }
+
+      need.offers.push(offers.size)
+      accounts[s].offers.push(offers.size)
+      offers.push(Offer { supplier: s, part: p, quote, least, most, promised })
+    }
+
+    needs.push(need)
+  }
+
+  Draft { offers, needs, accounts, gaps, undo_log: [] }
+}
+
+// Orders this many units from an offer. They have to come from its `at_least` or `at_most`.
+pub fn Draft.set(edit self, at: Size, units: Int) {
+  if @offers[at].units == units { return }
+  @undo_log.push((at, @offers[at].units))
+  @update_totals(at, units)
+}
+
+// Accepts the changes so far, so that `undo` won't go back past them.
+pub fn Draft.keep(edit self) { @undo_log.clear() }
+
+pub fn Draft.undo(edit self) {
+  while @undo_log.pop() is some((at, units)) { @update_totals(at, units) }
+}
+
+fn Draft.update_totals(edit self, at: Size, units: Int) {
+  edit offer = @offers[at]
+  edit need = @needs[offer.part]
+  edit account = @accounts[offer.supplier]
+
+  bought = need.bought + units - offer.units
+  sources = need.sources + Int(units >= need.source_units) - Int(offer.units >= need.source_units)
+  @gaps.owed += max(0, offer.promised - units) - max(0, offer.promised - offer.units)
+  @gaps.uncovered += max(0, need.units - bought) - max(0, need.units - need.bought)
+  @gaps.missing_sources += max(0, need.sources_wanted - sources)
+    - max(0, need.sources_wanted - need.sources)
+  need.bought = bought
+  need.sources = sources
+
+  goods = offer.quote.goods(units)
+  freight = offer.quote.freight_per_pack * (units / offer.quote.pack_size)
+  account.lines += Int(units > 0) - Int(offer.units > 0)
+  account.goods += goods - offer.goods
+  account.line_freight += freight - offer.freight
+  account.value += (units - offer.units) * need.unit_value
+  account.bill = account.goods - account.supplier.discount(account.goods) + account.line_freight
+  if account.lines > 0 { account.bill += account.supplier.freight }
+
+  offer.units = units
+  offer.goods = goods
+  offer.freight = freight
+}
+
+// An offer's own limits always hold, but a supplier's totals can be out of bounds for a while.
+pub fn Draft.is_lawful(self) -> Bool {
+  not @accounts.any(account => account.is_over_cap() or account.is_below_minimum())
+}
+
+pub fn Draft.rank(self) -> Rank {
+  Rank { gaps: @gaps, cost: @accounts.sum(account => account.bill) }
+}
+
+pub fn Draft.quantities(self) -> Quantities {
+  var units = List.filled(@accounts.size, List.filled(@needs.size, 0))
+  for offer in @offers { units[offer.supplier][offer.part] = offer.units }
+  units
+}
+
+// Orders what these quantities do of one part, as nearly as this draft's limits allow.
+pub fn Draft.copy_part(edit self, part: Size, units: Quantities) {
+  for k in 0..@needs[part].offers.size {
+    at = @needs[part].offers[k]
+    @set(at, @offers[at].at_most(units[@offers[at].supplier][part]))
+  }
+}
+
+pub fn Draft.copy_all(edit self, units: Quantities) {
+  for part in 0..@needs.size { @copy_part(part, units) }
+}

@@ -1,0 +1,65 @@
+// Made-up tenders for the tests of other modules.
+import random { Rng }
+import ./amounts { Money, Percent, Points, UnitMoney }
+import ./bids { Discount, PriceBreak, Quote, Supplier }
+import ./tenders { Part, Tender }
+
+fn percent(edit rng: Rng, low: Int, high: Int) -> Percent { Points(rng.between(low, high)) }
+
+fn sometimes(edit rng: Rng, value: Int) -> Int {
+  if rng.chance(0.35) { value } else { 0 }
+}
+
+fn small_quote(edit rng: Rng) -> Quote {
+  price = rng.between(80_000, 120_000)
+  pack_size = rng.between(1, 6)
+  var quote = Quote {
+    price: UnitMoney.units(price),
+    capacity: rng.between(pack_size, 5 * pack_size),
+    pack_size,
+    minimum_units: sometimes(edit rng, rng.between(1, 8)),
+    freight_per_pack: Money(sometimes(edit rng, 2)),
+  }
+
+  if rng.chance(0.4) {
+    lower = UnitMoney.units(price * rng.between(70, 95) / 100)
+    quote.breaks.push(PriceBreak { from: rng.between(2, 12), price: lower })
+  }
+
+  if rng.chance(0.1) { quote.promised_share = percent(edit rng, 10, 60) }
+  quote
+}
+
+// A tender with at most five packs in each quote, so that every award can be tried. All the rules
+// are in play, and they often conflict.
+pub fn small_tender(seed: u64, part_count: Size, supplier_count: Size) -> Tender {
+  var rng = random.new(seed), parts = List<Part>(), suppliers = List<Supplier>()
+  for p in 0..part_count {
+    var part = Part { name: "part {p}", need: rng.between(0, 16), is_critical: rng.chance(0.3) }
+    if rng.chance(0.25) { part.share_cap = percent(edit rng, 40, 90) }
+    parts.push(part)
+  }
+
+  for s in 0..supplier_count {
+    var supplier = Supplier {
+      name: "supplier {s}",
+      quotes: Map(),
+      freight: Money(sometimes(edit rng, rng.between(1, 30))),
+      minimum_order: Money(sometimes(edit rng, rng.between(10, 70 * part_count))),
+    }
+
+    for part in parts {
+      if rng.chance(0.9) { supplier.quotes[part.name] = small_quote(edit rng) }
+    }
+
+    if rng.chance(0.5) {
+      from = Money(rng.between(10, 90 * part_count))
+      supplier.discounts.push(Discount { from, percent: percent(edit rng, 2, 25) })
+    }
+
+    if rng.chance(0.3) { supplier.share_cap = percent(edit rng, 20, 70) }
+    suppliers.push(supplier)
+  }
+
+  Tender.new(parts, suppliers, percent(edit rng, 0, 30))
+}
