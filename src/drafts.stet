@@ -42,6 +42,9 @@ pub data Need {
   sources: Int = 0,
 }
 
+// It's negative if there's a surplus.
+pub fn Need.shortage(self) -> Int { @units - @bought }
+
 // The totals for one supplier.
 pub data Account {
   supplier: Supplier,
@@ -57,6 +60,16 @@ pub data Account {
 pub fn Account.is_over_cap(self) -> Bool { @value > @max_value }
 
 pub fn Account.is_below_minimum(self) -> Bool { @lines > 0 and @goods < @supplier.minimum_order }
+
+// The highest discount threshold that the goods reach, or 0.
+pub fn Account.threshold_reached(self) -> Money {
+  var reached: Money = 0
+  for tier in @supplier.discounts {
+    if reached < tier.from <= @goods { reached = tier.from }
+  }
+
+  reached
+}
 
 pub type Draft {
   pub readonly offers: List<Offer>,
@@ -178,4 +191,8 @@ pub fn Draft.copy_part(edit self, part: Size, units: Quantities) {
 
 pub fn Draft.copy_all(edit self, units: Quantities) {
   for part in 0..@needs.size { @copy_part(part, units) }
+}
+
+pub fn Draft.clear_account(edit self, supplier: Size) {
+  for k in 0..@accounts[supplier].offers.size { @set(@accounts[supplier].offers[k], 0) }
 }

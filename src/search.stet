@@ -1,0 +1,195 @@
+// Looks for a cheap award by simulated annealing, in many short rounds.
+//
+// What an award costs depends most on its shape: which suppliers it uses, and which discount each
+// of them reaches. Small moves seldom change that. So each round steers toward a new shape, and a
+// shortlist keeps the best award of several shapes, to give a rough one time to overtake the
+// leader.
+import ./amounts { Money }
+import ./awards { Award, Quantities, Rank }
+import ./drafts { Account, Draft }
+import ./moves { Mover }
+import ./tenders { Tender }
+
+pub data Found { award: Award, steps_used: Size }
+
+const shortlist_size = 24
+
+// For each supplier, the highest threshold that its goods reach, or none if it gets nothing.
+type Shape = List<Money?>
+
+data Entry { shape: Shape, rank: Rank, units: Quantities }
+
+// What a round wants of one supplier.
+type Aim = none_in_particular | avoid | reach(goods: Money, fraction_paid: F64)
+
+type Search {
+  draft: Draft,  // It's lawful between moves.
+  mover: Mover,
+  budget: Size,
+  aims: List<Aim>,
+  pull: F64 = 0.0,              // What each cent that's short of an aim is counted as.
+  shortlist: List<Entry> = [],  // The best comes first.
+}
+
+// Returns the best award that it finds, which is no worse than any lawful one in `starts`. Those
+// that aren't lawful can still lend their split of a part.
+pub fn find(tender: Tender, starts: [Quantities], steps: Size, seed: u64) -> Found {
+  claim awards.is_lawful(tender, result.award) and awards.states_every_gap(tender, result.award)
+
+  var search = Search {
+    draft: Draft.new(tender),
+    mover: Mover.new(seed, steps),
+    budget: steps,
+    aims: List.filled(tender.suppliers.size, Aim.none_in_particular),
+  }
+
+  award = awards.check(tender, search.run(starts)) catch breach {
+    panic("the search keeps only lawful drafts, but this one has {breach}")
+  }
+
+  Found { award, steps_used: steps - search.mover.steps_left }
+}
+
+fn Search.run(edit self, starts: [Quantities]) -> Quantities {
+  if @draft.offers.is_empty() { return @draft.quantities() }
+
+  for start in starts { @merge(start) }
+  @anneal(@round_steps(), 0.0)
+  @add_to_shortlist()
+  while @mover.steps_left > 0 { @run_round() }
+  @shortlist[0].units
+}
+
+// Early rounds are short, to try many shapes. Later ones are longer, to polish the best.
+fn Search.round_steps(self) -> Int {
+  used = @budget - @mover.steps_left
+  min((used / 128).clamp(8 * @draft.offers.size, 100 * @draft.offers.size), @mover.steps_left)
+}
+
+fn Search.run_round(edit self) {
+  contenders = min(2 + @mover.steps_left / (1 + @budget / 8), @shortlist.size)
+  parent = @mover.rng.between(0, @mover.rng.below(contenders))
+  @draft.copy_all(@shortlist[parent].units)
+  @choose_aims()
+  @draft.keep()
+
+  steps = @round_steps()
+  heat = 0.1 * F64(0.01).pow(@mover.rng.float())
+  @anneal(steps / 2, heat)
+  @aims.fill(:none_in_particular)
+  @anneal(steps / 4, heat / 8.0)
+  @anneal(steps / 4 + 1, 0.0)
+  @add_to_shortlist()
+}
+
+// Gives up to three suppliers a new aim. The rest are either held where they are, or left free.
+fn Search.choose_aims(edit self) {
+  @pull = 0.05 + 0.3 * @mover.rng.float()
+  if @mover.one_in(2) {
+    for s, account in @draft.accounts {
+      if account.lines > 0 { @aims[s] = aim_at(account, account.threshold_reached()) }
+    }
+  }
+
+  for _ in 0..@mover.rng.below(4) {
+    s = @mover.rng.below(@aims.size)
+    tiers = @draft.accounts[s].supplier.discounts
+    choice = @mover.rng.below(tiers.size + 2)
+    if choice <= tiers.size {
+      @aims[s] = aim_at(@draft.accounts[s], tiers.get(choice)?.from else 0)
+    } else {
+      @aims[s] = :avoid
+      @draft.clear_account(s)
+    }
+  }
+}
+
+fn aim_at(account: Account, threshold: Money) -> Aim {
+  goods = max(threshold, account.supplier.minimum_order)
+  :reach(goods, 1.0 - F64(account.supplier.discount_rate(goods)) / 100.0)
+}
+
+// The draft's cost in cents, as this round sees it. A supplier with an aim gives its discount in
+// advance, so that there's a steady slope toward the threshold in place of a cliff at it.
+fn Search.steered_cost(self) -> F64 {
+  var cost = 0.0
+  for s, account in @draft.accounts {
+    cost += match @aims[s] {
+      :none_in_particular => F64(account.bill.units)
+      :avoid => 2.0 * F64(account.bill.units)
+      :reach(goods, fraction_paid) => {
+        paid = fraction_paid * F64(account.goods.units) + F64(account.line_freight.units)
+        paid + @pull * F64(max(0, goods.units - account.goods.units))
+      }
+    }
+  }
+
+  cost
+}
+
+// Never widens the gaps, but may accept a rise in cost. At first a typical rise is `heat` times the
+// value of the part that's moved, and that falls to nothing by the end.
+fn Search.anneal(edit self, steps: Int, heat: F64) {
+  end = max(0, @mover.steps_left - steps)
+  var cost = @steered_cost(), gaps = @draft.gaps
+  while @mover.steps_left > end {
+    at = @mover.rng.below(@draft.offers.size)
+    @mover.propose(edit @draft, at)
+    if not @draft.is_lawful() or @draft.gaps > gaps {
+      @draft.undo()
+      continue
+    }
+
+    need = @draft.needs[@draft.offers[at].part]
+    time_left = F64(@mover.steps_left - end) / F64(steps)
+    temperature = heat * time_left * time_left * F64(need.units * need.unit_value) / 100.0
+    new_cost = @steered_cost()
+    rise = new_cost - cost
+    if @draft.gaps < gaps or rise <= 0.0 or rise < -temperature * @mover.rng.float().ln() {
+      @draft.keep()
+      (cost, gaps) = (new_cost, @draft.gaps)
+    } else {
+      @draft.undo()
+    }
+  }
+}
+
+fn Search.shape(self) -> Shape {
+  @draft.accounts.map(account => if account.lines > 0 { account.threshold_reached() } else { none })
+}
+
+fn Search.add_to_shortlist(edit self) {
+  shape = @shape()
+  if @shortlist.find_where(entry => entry.shape == shape) is some(rival) {
+    @merge(@shortlist.remove(rival).units)
+  } else if @shortlist.first() is some(leader) {
+    @borrow_splits(leader.units)
+  }
+
+  @shortlist.push(Entry { shape: @shape(), rank: @draft.rank(), units: @draft.quantities() })
+  @shortlist.sort_by(entry => entry.rank)
+  var shapes = Set<Shape>()
+  @shortlist.retain(entry => shapes.add(entry.shape))
+  @shortlist.truncate(shortlist_size)
+}
+
+// Leaves the draft at least as good as both itself and `other`, even if no steps are left.
+fn Search.merge(edit self, other: Quantities) {
+  own = @draft.quantities()
+  @borrow_splits(other)
+  @keep_if_better((edit draft) => draft.copy_all(other))
+  @borrow_splits(own)
+}
+
+fn Search.borrow_splits(edit self, other: Quantities) {
+  for part in 0..@draft.needs.size {
+    if not @mover.take_step() { return }
+    @keep_if_better((edit draft) => draft.copy_part(part, other))
+  }
+}
+
+fn Search.keep_if_better(edit self, change: fn(edit Draft)) {
+  before = @draft.rank()
+  change(edit @draft)
+  if @draft.is_lawful() and @draft.rank() < before { @draft.keep() } else { @draft.undo() }
+}
