@@ -1,6 +1,7 @@
-// Made-up tenders for the tests of other modules.
+// Made-up tenders for the tests of other modules, and a slow way to find their best award.
 import random { Rng }
 import ./amounts { Money, Percent, Points, UnitMoney }
+import ./awards { Quantities, Rank }
 import ./bids { Discount, PriceBreak, Quote, Supplier }
 import ./tenders { Part, Tender }
 
@@ -62,4 +63,30 @@ pub fn small_tender(seed: u64, part_count: Size, supplier_count: Size) -> Tender
   }
 
   Tender.new(parts, suppliers, percent(edit rng, 0, 30))
+}
+
+// Tries every number of packs in every quote.
+pub fn best_rank(tender: Tender) -> Rank {
+  var units = List.filled(tender.suppliers.size, List.filled(tender.parts.size, 0))
+  var best = awards.check(tender, units).rank()
+  while advance(tender, edit units) {
+    award = awards.check(tender, units) catch _ { continue }
+    if award.rank() < best { best = award.rank() }
+  }
+
+  best
+}
+
+// Counts up like an odometer, and returns false when it has rolled over.
+fn advance(tender: Tender, edit units: Quantities) -> Bool {
+  for s, supplier in tender.suppliers {
+    for p, part in tender.parts {
+      quote = supplier.quotes.get(part.name) else continue
+      units[s][p] += quote.pack_size
+      if units[s][p] <= quote.capacity { return true }
+      units[s][p] = 0
+    }
+  }
+
+  false
 }

@@ -1,30 +1,4 @@
-import ./samples { small_tender }
-
-// Tries every number of packs in every quote.
-fn best_rank(tender: Tender) -> Rank {
-  var units = List.filled(tender.suppliers.size, List.filled(tender.parts.size, 0))
-  var best = awards.check(tender, units).rank()
-  while advance(tender, edit units) {
-    award = awards.check(tender, units) catch _ { continue }
-    if award.rank() < best { best = award.rank() }
-  }
-
-  best
-}
-
-// Counts up like an odometer, and returns false when it has rolled over.
-fn advance(tender: Tender, edit units: Quantities) -> Bool {
-  for s, supplier in tender.suppliers {
-    for p, part in tender.parts {
-      quote = supplier.quotes.get(part.name) else continue
-      units[s][p] += quote.pack_size
-      if units[s][p] <= quote.capacity { return true }
-      units[s][p] = 0
-    }
-  }
-
-  false
-}
+import ./samples { best_rank, small_tender }
 
 test "finds the best award of a small tender" {
   (parts, suppliers) = each((1, 4), (2, 3), (3, 2))

@@ -103,6 +103,50 @@ pub fn Tender.unit_value(self, part: Part) -> Int {
 
 pub fn Tender.value_of_needs(self) -> Int { @parts.sum(part => part.need * @unit_value(part)) }
 
+// A restriction that comes from the buyer's side, and so has a cost worth knowing.
+pub type Policy =
+  | contract(supplier: Size, part: Size)
+  | supplier_cap(supplier: Size)
+  | part_cap(part: Size)
+  | second_source(part: Size)
+
+pub fn Tender.policies(self) -> List<Policy> {
+  var policies = List<Policy>()
+  for s, supplier in @suppliers {
+    if supplier.share_cap is not none { policies.push(:supplier_cap(s)) }
+    for p, part in @parts {
+      quote = supplier.quotes.get(part.name) else continue
+      if quote.promised_share > 0 { policies.push(:contract(s, p)) }
+    }
+  }
+
+  for p, part in @parts {
+    if part.share_cap is not none { policies.push(:part_cap(p)) }
+    if part.is_critical { policies.push(:second_source(p)) }
+  }
+
+  policies
+}
+
+// The same tender, with these of its policies lifted.
+pub fn Tender.without(self, policies: [Policy]) -> Tender {
+  var relaxed = copy self
+  for policy in policies {
+    match policy {
+      :contract(s, p) => {
+        edit quote = relaxed.suppliers[s].quotes.get(@parts[p].name)
+          else panic("a contract is part of a quote")
+        quote.promised_share = 0
+      }
+      :supplier_cap(s) => relaxed.suppliers[s].share_cap = none
+      :part_cap(p) => relaxed.parts[p].share_cap = none
+      :second_source(p) => relaxed.parts[p].is_critical = false
+    }
+  }
+
+  relaxed
+}
+
 data TenderFile {
   parts: List<Part>,
   suppliers: List<Supplier>,

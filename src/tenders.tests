@@ -1,3 +1,5 @@
+import ./samples
+
 const bolts = `{"name": "bolt", "need": 100}`
 
 fn with_quotes(quotes: Str, parts: Str = bolts) -> Tender {
@@ -55,4 +57,14 @@ test "a tender whose sums could overflow is refused" {
   expect with_quotes(
     `"bolt": {"price": 1, "capacity": 1000, "freight_per_pack": 1000000000000}`
   ) fails :too_large
+}
+
+test "lifting a policy leaves the others as they were" (seed: u64) {
+  tender = samples.small_tender(seed, 4, 4)
+  policies = tender.policies()
+  for lifted in policies {
+    expect tender.without([lifted]).policies() == policies.filter(policy => policy != lifted)
+  }
+
+  expect tender.without(policies).policies().is_empty()
 }

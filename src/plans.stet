@@ -1,0 +1,126 @@
+// The library's entry point: finds an award for a tender, and what each policy adds to its cost.
+import ./amounts { Money }
+import ./awards { Award, Gaps, Quantities, is_lawful, states_every_gap }
+import ./search
+import ./tenders { Policy, Tender }
+
+pub const default_steps = 20_000_000
+
+// The first search gets two fifths of the budget, and these passes over the policies share the
+// rest.
+const passes = 3
+
+// How the award compares with the best that was found with some policies lifted.
+pub data Comparison {
+  lifted: List<Policy>,
+  alternative: Award,
+  added_cost: Money,  // It can be negative if a policy stops something from being bought.
+  added_gaps: Gaps,   // These count only the policies that aren't lifted.
+}
+
+pub data Plan {
+  award: Award,
+  comparisons: List<Comparison>,  // One for each policy, and then one for all if there are several.
+  steps_used: Size,
+}
+
+// The search for an award with some policies lifted.
+data Trial { lifted: List<Policy>, best: Quantities }
+
+type Budget { left: Size, seed: u64 }
+
+fn Budget.search(edit self, tender: Tender, starts: [Quantities], steps: Size) -> Award {
+  require steps <= @left
+  claim is_lawful(tender, result) and states_every_gap(tender, result)
+
+  found = search.find(tender, starts, steps, @seed)
+  @left -= found.steps_used
+  @seed +%= 1
+  found.award
+}
+
+pub fn make(tender: Tender, steps: Size = default_steps, seed: u64 = 0) -> Plan {
+  claim is_lawful(tender, result.award) and states_every_gap(tender, result.award)
+  claim every comparison in result.comparisons { is_backed(comparison, tender, result.award) }
+
+  policies = tender.policies()
+  var budget = Budget { left: steps, seed }
+  first_steps = if policies.is_empty() { steps } else { steps - steps / 5 * 3 }
+  var award = budget.search(tender, [], first_steps)
+
+  var trials = policies.map(policy => Trial { lifted: [policy], best: award.quantities() })
+  if policies.size > 1 {
+    trials.push(Trial { lifted: policies, best: award.quantities() })
+  }
+
+  for pass in 0..passes {
+    award = run_pass(tender, award, edit trials, edit budget, budget.left / (passes - pass))
+  }
+
+  var comparisons = List<Comparison>()
+  for trial in trials {
+    // What's lawful without one policy is also lawful without them all.
+    rivals = if trial.lifted.size > 1 { trials.map(other => other.best) } else { [trial.best] }
+    comparisons.push(compare(tender, award, trial.lifted, rivals))
+  }
+
+  Plan { award, comparisons, steps_used: steps - budget.left }
+}
+
+// A trial may stumble on a saving that has nothing to do with its policy, which would then be
+// blamed for the luck. So a pass ends by offering what the trials found to the real award, and
+// returns that.
+fn run_pass(
+  tender: Tender,
+  award: Award,
+  edit trials: List<Trial>,
+  edit budget: Budget,
+  steps: Size,
+) -> Award {
+  claim is_lawful(tender, result) and states_every_gap(tender, result)
+
+  final_steps = steps / 4
+  total_effort = trials.sum(trial => effort(trial.lifted))
+  var starts: List<Quantities> = [award.quantities()]
+  for edit trial in trials {
+    share = (steps - final_steps) / total_effort * effort(trial.lifted)
+    found = budget.search(tender.without(trial.lifted), [trial.best, award.quantities()], share)
+    trial.best = found.quantities()
+    starts.push(found.quantities())
+  }
+
+  budget.search(tender, starts, final_steps)
+}
+
+// Lifting a supplier's cap can reshape the whole award, so it needs a longer search than one part.
+fn effort(lifted: [Policy]) -> Int {
+  if lifted is [:contract(_, _) | :part_cap(_) | :second_source(_)] { 1 } else { 4 }
+}
+
+// Says that the added cost is the difference from an award that could really be placed.
+pub spec fn is_backed(comparison: Comparison, tender: Tender, award: Award) -> Bool {
+  is_lawful(tender.without(comparison.lifted), comparison.alternative)
+    and comparison.added_cost.units == award.cost().units - comparison.alternative.cost().units
+}
+
+fn compare(tender: Tender, award: Award, lifted: [Policy], rivals: [Quantities]) -> Comparison {
+  claim is_backed(result, tender, award)
+
+  relaxed = tender.without(lifted)
+  own = awards.check(relaxed, award.quantities()) catch breach {
+    panic("lifting a policy only allows more, but the award now has {breach}")
+  }
+
+  alternative = search.find(relaxed, [own.quantities()] + rivals, 0, 0).award
+  (before, after) = (alternative.gaps(), own.gaps())
+  Comparison {
+    lifted,
+    alternative,
+    added_cost: award.cost() - alternative.cost(),
+    added_gaps: Gaps {
+      owed: after.owed - before.owed,
+      uncovered: after.uncovered - before.uncovered,
+      missing_sources: after.missing_sources - before.missing_sources,
+    },
+  }
+}

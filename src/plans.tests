@@ -1,0 +1,65 @@
+import ./bids { Quote, Supplier }
+import ./samples { best_rank, small_tender }
+import ./tenders { Part }
+
+fn bidder(name: Str, quote: Quote) -> Supplier {
+  Supplier { name, quotes: Map.of_pairs([("seal", quote)]) }
+}
+
+test "each policy is priced with the others still in force" {
+  tender = Tender.new(
+    [Part { name: "seal", need: 100, is_critical: true, share_cap: 60 }],
+    [
+      bidder("Acme", Quote { price: 1, capacity: 100 }),
+      bidder("Bell", Quote { price: 2, capacity: 100 }),
+      bidder("Cole", Quote { price: 5, capacity: 100, promised_share: 20 }),
+    ],
+  )
+
+  plan = make(tender, 10_000)
+  expect plan.award.quantities() == [[60], [20], [20]]
+  expect plan.comparisons.map(comparison => comparison.lifted)
+    == [[:contract(2, 0)], [:part_cap(0)], [:second_source(0)], tender.policies()]
+  expect plan.comparisons.map(comparison => comparison.added_cost) == [60, 20, 0, 100]
+}
+
+test "a cap that leaves a need uncovered is charged with that, and not just credited the money" {
+  tender = Tender.new(
+    [Part { name: "seal", need: 100, share_cap: 60 }],
+    [bidder("Acme", Quote { price: 1, capacity: 100 })],
+  )
+
+  [cap] = make(tender, 1000).comparisons else panic("there's one policy")
+  expect cap.added_cost == -40 and cap.added_gaps == Gaps { uncovered: 40 }
+}
+
+test "on a small tender, the award and each alternative are the best there are" {
+  tender = small_tender(u64(each(100..120)), 2, 3)
+  plan = make(tender, 60_000)
+  expect plan.award.rank() == best_rank(tender)
+  for comparison in plan.comparisons {
+    expect comparison.alternative.rank() == best_rank(tender.without(comparison.lifted))
+  }
+}
+
+test "however small the budget, it's kept and the comparisons make sense" (seed: u64, steps: u8) {
+  tender = small_tender(seed, 3, 3)
+  plan = make(tender, Int(steps) * 4, seed)
+  expect plan.steps_used <= Int(steps) * 4
+
+  for comparison in plan.comparisons {
+    // A policy never seems to make things better.
+    expect comparison.added_gaps >= Gaps {}
+    if comparison.added_gaps == Gaps {} { expect comparison.added_cost >= 0 }
+
+    // Nor is it blamed for a saving that it would have allowed.
+    with_policy = awards.check(tender, comparison.alternative.quantities()) catch _ { continue }
+    expect plan.award.rank() <= with_policy.rank()
+  }
+}
+
+test "a tender with no parts, or no suppliers, gets an empty award" {
+  expect make(Tender.new([], [])).award.is_complete()
+  unwanted = Tender.new([Part { name: "seal", need: 5, is_critical: true }], [])
+  expect make(unwanted).award.gaps() == Gaps { uncovered: 5, missing_sources: 2 }
+}
