@@ -26,7 +26,7 @@ const default_source_share: Percent = 10
 const max_worth = 100_000_000_000_000
 
 pub type TenderError =
-  | blank_name
+  | bad_name
   | repeated_name(Text)
   | unknown_part(supplier: Text, part: Text)
   | too_large
@@ -34,7 +34,7 @@ pub type TenderError =
 TenderError is Shown {
   fn text(self) -> Text {
     match self {
-      :blank_name => "a part or a supplier has a blank name"
+      :bad_name => "a name is blank, or has a control character in it"
       :repeated_name(name) => "\"{name}\" is listed twice"
       :unknown_part(supplier, part) => "{supplier} quotes for \"{part}\", which isn't in the parts"
       :too_large => "the needs and capacities together are worth over {max_worth.with_commas()}"
@@ -67,7 +67,12 @@ fn check_names(names: [Text]) {
   var seen = Set<Text>()
   for name in names {
     key = unicode.name_key(name)
-    if key.is_empty() { fail TenderError.blank_name }
+
+    // A line break in a name could pass for a line of the report.
+    if key.is_empty() or name.char_list().any(c => c.is_unsafe_to_print()) {
+      fail TenderError.bad_name
+    }
+
     if not seen.add(key) { fail TenderError.repeated_name(name) }
   }
 }

@@ -30,7 +30,8 @@ test "a part is valued at its lowest list price, or at nothing if nobody quotes 
 
 test "names have to be distinct, and quotes have to be for listed parts" {
   expect with_quotes("", bolts + `, {"name": "Bolt ", "need": 1}`) fails :repeated_name("Bolt ")
-  expect with_quotes("", `{"name": " ", "need": 1}`) fails :blank_name
+  expect with_quotes("", `{"name": " ", "need": 1}`) fails :bad_name
+  expect with_quotes("", `{"name": "a\nTotal 0", "need": 1}`) fails :bad_name
   expect with_quotes(`"nut": {"price": 1, "capacity": 1}`) fails :unknown_part("Acme", "nut")
 
   acme = Supplier { name: "Acme", quotes: Map() }

@@ -1,0 +1,81 @@
+fn report_of(tender_json: Str) -> Text {
+  tender = tenders.from_json(tender_json)
+  text(tender, plans.make(tender, 10_000))
+}
+
+// By hand: Bell gets the least that counts as a source. Acme's 900 would cost 1,800 at list price,
+// but 1,000 reach the break and the discount, and cost less even with the freight.
+test "a whole report" {
+  report = report_of(`
+    {"parts": [{"name": "seal", "need": 1000, "critical": true}],
+     "suppliers": [
+      {"name": "Acme", "freight": 25, "discounts": [{"from": 1750, "percent": 2.5}],
+       "quotes": {"seal": {"price": 2, "capacity": 5000, "pack_size": 100, "freight_per_pack": 1,
+                           "breaks": [{"from": 1000, "price": 1.75}]}}},
+      {"name": "Bell", "share_cap": 50, "quotes": {"seal": {"price": 3, "capacity": 5000}}},
+      {"name": "Cole", "quotes": {"seal": {"price": 4, "capacity": 5000}}}
+    ]}
+    `)
+  expect report == """
+    Order from Acme
+      Part                   Packs  Units   Price     Goods  Freight
+      seal                10 x 100  1,000  1.7500  1,750.00    10.00
+      Fixed freight                                            25.00
+      Subtotal                                     1,750.00    35.00
+      Discount of 2.5%                               -43.75
+      Total with freight                           1,741.25
+
+    Order from Bell
+      Part                  Packs  Units   Price   Goods  Freight
+      seal                100 x 1    100  3.0000  300.00     0.00
+      Subtotal                                    300.00     0.00
+      Total with freight                          300.00
+
+    Totals
+      Supplier      Cost  Share of needs  Cap
+      Acme      1,741.25         100.00%
+      Bell        300.00          10.00%  50%
+      Cole          0.00           0.00%
+      Total     2,041.25
+
+    Needs
+      Part   Need  Bought  Surplus  Uncovered
+      seal  1,000   1,100      100          0
+
+    Every need is covered, every contract is honored, and every critical part has a second source.
+
+    What each policy adds to the cost
+      Policy                  Adds about
+      Share cap on Bell             0.00
+      Second source for seal      300.00
+      All of these together       300.00
+
+    This is the best found in 10,000 steps. A better award may exist.
+
+    """
+}
+
+test "everything that the award lacks is stated" {
+  report = report_of(`
+    {"parts": [{"name": "seal", "need": 100, "critical": true, "share_cap": 60},
+               {"name": "gear", "need": 1}],
+     "suppliers": [
+      {"name": "Acme", "quotes": {"seal": {"price": 1, "capacity": 500, "promised_share": 75}}}
+    ]}
+    `)
+  expect report.contains("""
+    What this award lacks
+      seal: the need is uncovered by 40 units
+      seal: the contract with Acme is short by 15 units
+      seal: there's no second source
+      gear: the need is uncovered by 1 unit
+
+    """)
+  expect report.contains("-40.00  uncovered units +40, units short of contracts +15\n")
+  expect not report.contains("Every need is covered")
+}
+
+test "a tender that needs nothing has a report too" {
+  report = report_of(`{"parts": [], "suppliers": [{"name": "Acme", "quotes": {}}]}`)
+  expect report.contains("Total     0.00\n")
+}
