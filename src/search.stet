@@ -68,7 +68,7 @@ fn Search.round_steps(self) -> Int {
 
 fn Search.run_round(edit self) {
   contenders = min(2 + @mover.steps_left / (1 + @budget / 8), @shortlist.size)
-  parent = @mover.rng.between(0, @mover.rng.below(contenders))
+  parent = @choose_entry(contenders)
   @draft.copy_all(@shortlist[parent].units)
   @choose_aims()
   @draft.keep()
@@ -82,12 +82,19 @@ fn Search.run_round(edit self) {
   @add_to_shortlist()
 }
 
+// Returns a position among the shortlist's first few, and more often an early one.
+fn Search.choose_entry(edit self, few: Int) -> Int { @mover.rng.between(0, @mover.rng.below(few)) }
+
 // Gives up to three suppliers a new aim. The rest are either held where they are, or left free.
 fn Search.choose_aims(edit self) {
   @pull = 0.05 + 0.3 * @mover.rng.float()
-  if @mover.one_in(2) {
-    for s, account in @draft.accounts {
-      if account.lines > 0 { @aims[s] = aim_at(account, account.threshold_reached()) }
+  holds_discounts = @mover.one_in(2)
+  for s, account in @draft.accounts {
+    // Refilling a cleared account's parts would otherwise open every account that's closed.
+    if account.lines == 0 {
+      @aims[s] = :avoid
+    } else if holds_discounts {
+      @aims[s] = aim_at(account, account.threshold_reached())
     }
   }
 
@@ -162,8 +169,11 @@ fn Search.add_to_shortlist(edit self) {
   shape = @shape()
   if @shortlist.find_where(entry => entry.shape == shape) is some(rival) {
     @merge(@shortlist.remove(rival).units)
-  } else if @shortlist.first() is some(leader) {
-    @borrow_splits(leader.units)
+  }
+
+  if not @shortlist.is_empty() {
+    lender = @choose_entry(@shortlist.size)
+    @borrow_splits(@shortlist[lender].units)
   }
 
   @shortlist.push(Entry { shape: @shape(), rank: @draft.rank(), units: @draft.quantities() })
