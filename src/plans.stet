@@ -79,22 +79,29 @@ fn run_pass(
 ) -> Award {
   claim is_lawful(tender, result) and states_every_gap(tender, result)
 
-  final_steps = steps / 4
-  total_effort = trials.sum(trial => effort(trial.lifted))
+  later_steps = budget.left - steps
+  trial_steps = steps - steps / 4
+  trial_count = trials.size
+  total_effort = trials.sum(trial => effort(trial.lifted, trial_count))
   var starts: List<Quantities> = [award.quantities()]
   for edit trial in trials {
-    share = (steps - final_steps) / total_effort * effort(trial.lifted)
+    share = trial_steps / total_effort * effort(trial.lifted, trial_count)
     found = budget.search(tender.without(trial.lifted), [trial.best, award.quantities()], share)
     trial.best = found.quantities()
     starts.push(found.quantities())
   }
 
-  budget.search(tender, starts, final_steps)
+  budget.search(tender, starts, budget.left - later_steps)
 }
 
 // Lifting a supplier's cap can reshape the whole award, so it needs a longer search than one part.
-fn effort(lifted: [Policy]) -> Int {
-  if lifted is [:contract(_, _) | :part_cap(_) | :second_source(_)] { 1 } else { 4 }
+// It grows with the number of trials, so that hundreds of small ones can't crowd it out.
+fn effort(lifted: [Policy], trial_count: Size) -> Int {
+  if lifted is [:contract(_, _) | :part_cap(_) | :second_source(_)] {
+    1
+  } else {
+    3 + trial_count / 5
+  }
 }
 
 // Says that the added cost is the difference from an award that could really be placed.
