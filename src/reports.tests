@@ -1,3 +1,7 @@
+import ./amounts { Charge, Percent, Units }
+import ./bids { Discount, Quote, Supplier }
+import ./tenders { Part }
+
 fn report_of(tender_json: Str) -> Text {
   tender = tenders.from_json(tender_json)
   text(tender, plans.make(tender, 10_000))
@@ -78,4 +82,31 @@ test "everything that the award lacks is stated" {
 test "a tender that needs nothing has a report too" {
   report = report_of(`{"parts": [], "suppliers": [{"name": "Acme", "quotes": {}}]}`)
   expect report.contains("Total     0.00\n")
+}
+
+// Generated numbers lean toward the ends of their ranges, where a sum would overflow.
+test "any tender that's accepted gets a report" (
+  needs: [(Units, Bool, Percent?); 2],
+  terms: [(Quote, Quote, Charge, Charge, Discount, Percent?); 2],
+  source_share: Percent,
+) {
+  var parts = List<Part>(), suppliers = List<Supplier>()
+  for p, (need, is_critical, share_cap) in needs {
+    parts.push(Part { name: "{p}", need, is_critical, share_cap })
+  }
+
+  for s, (first, second, freight, minimum_order, discount, share_cap) in terms {
+    quotes = Map<Text, Quote>.of_pairs([("0", first), ("1", second)])
+    suppliers.push(Supplier {
+      name: "{s}",
+      quotes,
+      freight,
+      minimum_order,
+      discounts: [discount],
+      share_cap,
+    })
+  }
+
+  tender = Tender.new(parts, suppliers, source_share) catch :too_large { return }
+  expect text(tender, plans.make(tender, 2000)).contains("Totals")
 }
