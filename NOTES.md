@@ -22,3 +22,19 @@ SPEC.md leaves these open. Each is followed by what the program does today.
    part that has no second source.
 6. What a policy is said to add is the difference from an award that I could really place without it.
 7. The search stays within my step budget, and the same input gives me the same answer.
+
+## Other rules
+- Shortfalls are compared in units, whatever the part. When a supplier's cap can't stretch to
+  everything, that favors covering cheap parts.
+- A contract that can't be honored, as when it's above a capacity or a cap, is met as nearly as it can
+  be, and isn't refused as input.
+- A promised share and a second source's share round up to a unit, and a cap rounds down. Surplus
+  counts toward a cap, so even a cap of 100% forbids rounding one supplier's order up past the need.
+- Each line's goods round to the nearest cent, with a half going up. A discount rounds down.
+- Breaks and discounts may be in any order, but one that's worse than a lower tier is refused. So is a
+  price of zero.
+- Names can't be blank or have control characters, and two parts or two suppliers can't differ only in
+  case. A quote has to spell its part's name exactly.
+- A critical part with a need of zero needs no source.
+- To keep sums exact, a quantity or a charge is at most a trillion, a price a billion, and all the
+  needs and capacities together are worth at most 100 trillion.
