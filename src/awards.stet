@@ -1,8 +1,8 @@
 // The judge of every award. Whatever proposes the quantities, only `check` can make an Award.
 import ./amounts { Money, Percent, share_rounded_down }
 import ./coverage { Coverage, tells_all }
-import ./orders { Order, Refusal, follows_bid }
-import ./tenders { Tender }
+import ./orders { Order, Refusal, follows_bid, units_in }
+import ./tenders { Tender, needs_of, value_of_units }
 
 // `units[s][p]` is how many units of part p are ordered from supplier s.
 pub type Quantities = List<List<Int>>
@@ -49,18 +49,22 @@ pub spec fn is_within(cap: Percent?, amount: Int, of: Int) -> Bool {
   amount * 10_000 <= of * percent.units
 }
 
-pub spec fn keeps_caps(tender: Tender, s: Int, order: Order) -> Bool {
+// Says that supplier s may be given `units[p]` of each part.
+pub spec fn keeps_caps(tender: Tender, s: Int, units: [Int]) -> Bool {
   0 <= s < tender.suppliers.size
-    and order.lines.size == tender.parts.size
-    and (every p, part in tender.parts {
-      is_within(part.share_cap, order.lines[p].units, part.need)
-    })
-    and is_within(tender.suppliers[s].share_cap, value_of(tender, order), tender.value_of_needs())
+    and units.size == tender.parts.size
+    and (every p, part in tender.parts { is_within(part.share_cap, units[p], part.need) })
+    and is_within(
+      tender.suppliers[s].share_cap,
+      value_of_units(tender, units),
+      value_of_units(tender, needs_of(tender)),
+    )
 }
 
 // How much of all the needs this order supplies, to compare with `Tender.value_of_needs`.
 pub fn value_of(tender: Tender, order: Order) -> Int {
   require order.lines.size == tender.parts.size
+  claim result == value_of_units(tender, units_in(order))
 
   List
     .filled_by(order.lines.size, p => order.lines[p].units * tender.unit_value(tender.parts[p]))
@@ -75,7 +79,7 @@ fn exceeds(cap: Percent?, amount: Int, of: Int) -> Bool {
 
 fn check_order(tender: Tender, s: Size, units: [Int]) -> Order {
   claim if succeeds { follows_bid(result, tender.suppliers[s], tender.parts) }
-  claim if succeeds { keeps_caps(tender, s, result) }
+  claim if succeeds { keeps_caps(tender, s, units_in(result)) }
   claim if succeeds {
     every p, line in result.lines { line.units == units[p] }
   }
@@ -100,7 +104,7 @@ fn check_order(tender: Tender, s: Size, units: [Int]) -> Order {
 
 pub spec fn is_lawful(tender: Tender, award: Award) -> Bool {
   award.orders.size == tender.suppliers.size and every s, order in award.orders {
-    follows_bid(order, tender.suppliers[s], tender.parts) and keeps_caps(tender, s, order)
+    follows_bid(order, tender.suppliers[s], tender.parts) and keeps_caps(tender, s, units_in(order))
   }
 }
 

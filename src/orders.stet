@@ -12,6 +12,8 @@ pub data Order {
   freight: Money,
 }
 
+pub spec fn units_in(order: Order) -> [Int] { order.lines.map(line => line.units) }
+
 pub fn Order.is_placed(self) -> Bool { @lines.any(line => line.units > 0) }
 
 pub fn Order.total(self) -> Money { @goods - @discount + @freight }

@@ -95,6 +95,7 @@ fn Tender.worth(self) -> i128 {
 // What one unit counts for in a supplier's share of all the needs: the part's lowest list price, in
 // hundredths of a cent. It's 0 if nobody quotes for the part.
 pub fn Tender.unit_value(self, part: Part) -> Int {
+  claim never panics
   claim result == 0 or any supplier in @suppliers {
     supplier.quotes.get(part.name) is some(quote) and quote.price.units == result
   }
@@ -106,7 +107,19 @@ pub fn Tender.unit_value(self, part: Part) -> Int {
   @suppliers.filter_map(supplier => supplier.quotes.get(part.name)?.price.units).min() else 0
 }
 
-pub fn Tender.value_of_needs(self) -> Int { @parts.sum(part => part.need * @unit_value(part)) }
+// What `units[p]` of each part count for together.
+pub spec fn value_of_units(tender: Tender, units: [Int]) -> Int {
+  range_list(0, tender.parts.size)
+    .sum(p => (units.get(p) else 0) * tender.unit_value(tender.parts[p]))
+}
+
+pub spec fn needs_of(tender: Tender) -> [Int] { tender.parts.map(part => Int(part.need)) }
+
+pub fn Tender.value_of_needs(self) -> Int {
+  claim result == value_of_units(self, needs_of(self))
+
+  @parts.sum(part => part.need * @unit_value(part))
+}
 
 // A restriction that comes from the buyer's side, and so has a cost worth knowing.
 pub type Policy =
