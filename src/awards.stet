@@ -1,7 +1,7 @@
 // The judge of every award. Whatever proposes the quantities, only `check` can make an Award.
 import ./amounts { Money, Percent, share_rounded_down }
-import ./coverage { Coverage, tells_all }
-import ./orders { Order, Refusal, follows_bid, units_in }
+import ./coverage { Coverage, has_no_gap, has_no_negative_gap, is_served, tells_all }
+import ./orders { Order, Refusal, bill, follows_bid, units_in }
 import ./tenders { Tender, needs_of, value_of_units }
 
 // `units[s][p]` is how many units of part p are ordered from supplier s.
@@ -11,6 +11,7 @@ pub type Award {
   pub readonly orders: List<Order>,       // There's one for each supplier, even if it gets nothing.
   pub readonly coverage: List<Coverage>,  // There's one for each part.
 }
+  claim every part in @coverage { has_no_negative_gap(part) }
 
 // Of two awards, the one with the lower rank is better. The fields are compared in this order.
 pub data Rank { gaps: Gaps, cost: Money }
@@ -22,6 +23,10 @@ pub Gaps is Ordered
 pub fn Award.rank(self) -> Rank { Rank { gaps: @gaps(), cost: @cost() } }
 
 pub fn Award.gaps(self) -> Gaps {
+  claim result.owed == @coverage.sum(part => part.owed.sum())
+  claim result.uncovered == @coverage.sum(part => part.uncovered)
+  claim result.missing_sources == @coverage.sum(part => part.missing_sources)
+
   Gaps {
     owed: @coverage.sum(part => part.owed.sum()),
     uncovered: @coverage.sum(part => part.uncovered),
@@ -30,11 +35,24 @@ pub fn Award.gaps(self) -> Gaps {
 }
 
 // True if every contract is honored, every need covered and every critical part has two sources.
-pub fn Award.is_complete(self) -> Bool { @gaps() == Gaps {} }
+pub fn Award.is_complete(self) -> Bool {
+  claim result == every part in @coverage { has_no_gap(part) }
 
-pub fn Award.cost(self) -> Money { @orders.sum(order => order.total()) }
+  @gaps() == Gaps {}
+}
+
+// What the buyer pays for all the orders, in cents.
+pub spec fn total_bill(award: Award) -> Int { award.orders.sum(order => bill(order)) }
+
+pub fn Award.cost(self) -> Money {
+  claim result.units == total_bill(self)
+
+  @orders.sum(order => order.total())
+}
 
 pub fn Award.quantities(self) -> Quantities {
+  claim result.size == @orders.size and every s, order in @orders { result[s] == units_in(order) }
+
   @orders.map(order => order.lines.map(line => line.units))
 }
 
@@ -110,7 +128,12 @@ pub spec fn is_lawful(tender: Tender, award: Award) -> Bool {
 
 pub spec fn states_every_gap(tender: Tender, award: Award) -> Bool {
   award.coverage.size == tender.parts.size
-    and every p, part in award.coverage { tells_all(part, tender, award.orders, p) }
+    and (every p, part in award.coverage { tells_all(part, tender, award.orders, p) })
+    and (every p, part in award.coverage { has_no_gap(part) == is_served(tender, award.orders, p) })
+}
+
+pub spec fn serves_every_part(tender: Tender, award: Award) -> Bool {
+  every p in 0..tender.parts.size { is_served(tender, award.orders, p) }
 }
 
 // Prices these quantities, or fails with the first rule that they break.

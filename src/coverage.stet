@@ -11,6 +11,19 @@ pub data Coverage {
   missing_sources: Int,  // How far a critical part is from having two sources.
 }
 
+// No gap is negative, so in a total, one can't hide another.
+pub spec fn has_no_negative_gap(coverage: Coverage) -> Bool {
+  coverage.uncovered >= 0
+    and coverage.missing_sources >= 0
+    and every units in coverage.owed { units >= 0 }
+}
+
+pub spec fn has_no_gap(coverage: Coverage) -> Bool {
+  coverage.uncovered == 0
+    and coverage.missing_sources == 0
+    and every units in coverage.owed { units == 0 }
+}
+
 // The fewest units that honor the supplier's contract for this part. It's 0 if there's none.
 pub fn promised_units(supplier: Supplier, part: Part) -> Int {
   claim match supplier.quotes.get(part.name) {
@@ -44,10 +57,24 @@ pub spec fn tells_all(coverage: Coverage, tender: Tender, placed: [Order], p: In
   sources = placed.count(order => is_source(tender, part, units_of(order, p)))
   coverage.bought == placed.sum(order => units_of(order, p))
     and coverage.uncovered == max(0, part.need - coverage.bought)
-    and (coverage.missing_sources > 0) == (part.is_critical and part.need > 0 and sources < 2)
+    and coverage.missing_sources
+      == (if part.is_critical and part.need > 0 { max(0, 2 - sources) } else { 0 })
     and coverage.owed.size == placed.size
     and every s, owed in coverage.owed {
       owed == max(0, promised_units(tender.suppliers[s], part) - units_of(placed[s], p))
+    }
+}
+
+// Says that the buyer gets all that she asked for of part p. It reads the orders, and no Coverage.
+pub spec fn is_served(tender: Tender, placed: [Order], p: Int) -> Bool {
+  if not 0 <= p < tender.parts.size or placed.size != tender.suppliers.size { return false }
+  part = tender.parts[p]
+  sources = placed.count(order => is_source(tender, part, units_of(order, p)))
+  placed.sum(order => units_of(order, p)) >= part.need
+    and (not part.is_critical or part.need == 0 or sources >= 2)
+    and every s, supplier in tender.suppliers {
+      promised_share = supplier.quotes.get(part.name)?.promised_share.units else 0
+      units_of(placed[s], p) * 10_000 >= part.need * promised_share
     }
 }
 
@@ -55,7 +82,8 @@ spec fn units_of(order: Order, p: Int) -> Int { order.lines.get(p)?.units else 0
 
 pub fn of_part(tender: Tender, placed: [Order], p: Size) -> Coverage {
   require placed.size == tender.suppliers.size, placed.all(order => p < order.lines.size)
-  claim tells_all(result, tender, placed, p)
+  claim tells_all(result, tender, placed, p) and has_no_negative_gap(result)
+  claim has_no_gap(result) == is_served(tender, placed, p)
 
   part = tender.parts[p]
   bought = placed.sum(order => order.lines[p].units)

@@ -4,6 +4,7 @@
 import cli
 import io
 import system
+import ./awards
 import ./plans
 import ./reports
 import ./tenders
@@ -23,6 +24,11 @@ fn report_error(exit_code: u8, message: Str) -> u8 {
 }
 
 fn main() -> u8 {
+  // The exit code says whether the orders give the buyer all that she asked for.
+  claim every plans.make(tender, _, _) returned plan {
+    result == 3 or result == (if awards.serves_every_part(tender, plan.award) { 0 } else { 1 })
+  }
+
   options = cli.read<Options>("award") catch e { return cli.report(e) }
   tender = tenders.from_json(io.reader_or_stdin(options.file.path()).read_all()) catch e {
     return report_error(2, "{e}")

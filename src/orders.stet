@@ -14,9 +14,22 @@ pub data Order {
 
 pub spec fn units_in(order: Order) -> [Int] { order.lines.map(line => line.units) }
 
-pub fn Order.is_placed(self) -> Bool { @lines.any(line => line.units > 0) }
+pub fn Order.is_placed(self) -> Bool {
+  claim result == any line in @lines { line.units > 0 }
 
-pub fn Order.total(self) -> Money { @goods - @discount + @freight }
+  @lines.any(line => line.units > 0)
+}
+
+// What the buyer pays for an order, in cents.
+pub spec fn bill(order: Order) -> Int {
+  order.goods.units - order.discount.units + order.freight.units
+}
+
+pub fn Order.total(self) -> Money {
+  claim result.units == bill(self)
+
+  @goods - @discount + @freight
+}
 
 // A way in which an order goes against the supplier's bid.
 pub type Refusal =
@@ -75,6 +88,10 @@ pub fn price(supplier: Supplier, parts: [Part], units: [Int]) -> Order {
   claim if succeeds {
     every p, line in result.lines { line.units == units[p] }
   }
+
+  // The buyer is never paid to take an order, or charged by a supplier that gets none.
+  claim if succeeds { bill(result) >= 0 }
+  claim if succeeds and units.all(it => it == 0) { bill(result) == 0 }
 
   var lines = List<Line>()
   for p, part in parts { lines.push(price_line(supplier, part, units[p])) }

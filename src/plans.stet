@@ -1,6 +1,8 @@
 // The library's entry point: finds an award for a tender, and what each policy adds to its cost.
 import ./amounts { Money }
-import ./awards { Award, Gaps, Quantities, is_lawful, states_every_gap }
+import ./awards {
+  Award, Gaps, Quantities, is_lawful, serves_every_part, states_every_gap, total_bill,
+}
 import ./search
 import ./tenders { Policy, Tender }
 
@@ -41,6 +43,7 @@ fn Budget.search(edit self, tender: Tender, starts: [Quantities], steps: Size) -
 
 pub fn make(tender: Tender, steps: Size = default_steps, seed: u64 = 0) -> Plan {
   claim is_lawful(tender, result.award) and states_every_gap(tender, result.award)
+  claim result.award.is_complete() == serves_every_part(tender, result.award)
   claim every comparison in result.comparisons { is_backed(comparison, tender, result.award) }
 
   policies = tender.policies()
@@ -107,7 +110,7 @@ fn effort(lifted: [Policy], trial_count: Size) -> Int {
 // Says that the added cost is the difference from an award that could really be placed.
 pub spec fn is_backed(comparison: Comparison, tender: Tender, award: Award) -> Bool {
   is_lawful(tender.without(comparison.lifted), comparison.alternative)
-    and comparison.added_cost.units == award.cost().units - comparison.alternative.cost().units
+    and comparison.added_cost.units == total_bill(award) - total_bill(comparison.alternative)
 }
 
 fn compare(tender: Tender, award: Award, lifted: [Policy], rivals: [Quantities]) -> Comparison {
