@@ -4,7 +4,7 @@ import ./awards {
   Award, Gaps, Quantities, is_lawful, serves_every_part, states_every_gap, total_bill,
 }
 import ./search
-import ./tenders { Policy, Tender }
+import ./tenders { Policy, Tender, lifts_only }
 
 pub const default_steps = 20_000_000
 
@@ -46,6 +46,13 @@ pub fn make(tender: Tender, steps: Size = default_steps, seed: u64 = 0) -> Plan 
   claim result.award.is_complete() == serves_every_part(tender, result.award)
   claim every comparison in result.comparisons { is_backed(comparison, tender, result.award) }
 
+  // Each policy gets a comparison of its own.
+  claim result.comparisons.size == tender.policies().size + Int(tender.policies().size > 1)
+  claim every at, policy in tender.policies() { result.comparisons[at].lifted == [policy] }
+  claim if tender.policies().size > 1 {
+    result.comparisons[tender.policies().size].lifted == tender.policies()
+  }
+
   policies = tender.policies()
   var budget = Budget { left: steps, seed }
   first_steps = if policies.is_empty() { steps } else { steps - steps / 5 * 3 }
@@ -81,6 +88,8 @@ fn run_pass(
   steps: Size,
 ) -> Award {
   claim is_lawful(tender, result) and states_every_gap(tender, result)
+  claim trials.size == (old trials).size
+    and every at, trial in trials { trial.lifted == (old trials)[at].lifted }
 
   later_steps = budget.left - steps
   trial_steps = steps - steps / 4
@@ -109,12 +118,16 @@ fn effort(lifted: [Policy], trial_count: Size) -> Int {
 
 // Says that the added cost is the difference from an award that could really be placed.
 pub spec fn is_backed(comparison: Comparison, tender: Tender, award: Award) -> Bool {
-  is_lawful(tender.without(comparison.lifted), comparison.alternative)
-    and comparison.added_cost.units == total_bill(award) - total_bill(comparison.alternative)
+  comparison.added_cost.units == total_bill(award) - total_bill(comparison.alternative)
+    and any relaxed: Tender {
+      lifts_only(comparison.lifted, tender, relaxed)
+        and is_lawful(relaxed, comparison.alternative)
+        and states_every_gap(relaxed, comparison.alternative)
+    }
 }
 
 fn compare(tender: Tender, award: Award, lifted: [Policy], rivals: [Quantities]) -> Comparison {
-  claim is_backed(result, tender, award)
+  claim is_backed(result, tender, award) and result.lifted == lifted
 
   relaxed = tender.without(lifted)
   own = awards.check(relaxed, award.quantities()) catch breach {

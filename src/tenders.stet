@@ -2,7 +2,7 @@
 import json { Json }
 import unicode
 import ./amounts { Percent, Units }
-import ./bids { Supplier }
+import ./bids { Quote, Supplier }
 
 pub data Part {
   name: Text,
@@ -19,6 +19,13 @@ pub type Tender {
   pub readonly suppliers: List<Supplier>,
   pub readonly source_share: Percent,  // How much of a need makes a supplier count as a source.
 }
+  // A part that's listed twice could use a quote's capacity twice, and a supplier its cap.
+  claim every a, part in @parts {
+    every b in 0..a { @parts[b].name != part.name }
+  }
+  claim every a, supplier in @suppliers {
+    every b in 0..a { @suppliers[b].name != supplier.name }
+  }
 
 const default_source_share: Percent = 10
 
@@ -47,6 +54,12 @@ pub fn Tender.new(
   take suppliers: List<Supplier>,
   source_share: Percent = default_source_share,
 ) -> Tender {
+  claim if succeeds {
+    identical(result.parts, old parts)
+      and identical(result.suppliers, old suppliers)
+      and result.source_share == source_share
+  }
+
   check_names(parts.map(part => part.name))
   check_names(suppliers.map(supplier => supplier.name))
 
@@ -64,6 +77,12 @@ pub fn Tender.new(
 
 // Names that differ only in case count as the same, so that nobody is her own second source.
 fn check_names(names: [Text]) {
+  claim if succeeds {
+    every a, name in names {
+      every b in 0..a { names[b] != name }
+    }
+  }
+
   var seen = Set<Text>()
   for name in names {
     key = unicode.name_key(name)
@@ -128,17 +147,40 @@ pub type Policy =
   | part_cap(part: Size)
   | second_source(part: Size)
 
+pub spec fn is_in_force(tender: Tender, policy: Policy) -> Bool {
+  match policy {
+    :contract(s, p) => s < tender.suppliers.size
+      and p < tender.parts.size
+      and tender.suppliers[s].quotes.get(tender.parts[p].name) is some(quote)
+      and quote.promised_share > 0
+    :supplier_cap(s) => s < tender.suppliers.size and tender.suppliers[s].share_cap is not none
+    :part_cap(p) => p < tender.parts.size and tender.parts[p].share_cap is not none
+    :second_source(p) => p < tender.parts.size and tender.parts[p].is_critical
+  }
+}
+
 pub fn Tender.policies(self) -> List<Policy> {
+  // Each policy is listed once, and nothing else is.
+  claim every policy: Policy {
+    result.count_of(policy) == (if is_in_force(self, policy) { 1 } else { 0 })
+  }
+
   var policies = List<Policy>()
   for s, supplier in @suppliers {
+    invariant is_listed_up_to(policies, self, s, 0, 0, s)
+
     if supplier.share_cap is not none { policies.push(:supplier_cap(s)) }
     for p, part in @parts {
+      invariant is_listed_up_to(policies, self, s, p, 0, s + 1)
+
       quote = supplier.quotes.get(part.name) else continue
       if quote.promised_share > 0 { policies.push(:contract(s, p)) }
     }
   }
 
   for p, part in @parts {
+    invariant is_listed_up_to(policies, self, @suppliers.size, 0, p, @suppliers.size)
+
     if part.share_cap is not none { policies.push(:part_cap(p)) }
     if part.is_critical { policies.push(:second_source(p)) }
   }
@@ -146,10 +188,67 @@ pub fn Tender.policies(self) -> List<Policy> {
   policies
 }
 
+// How far `policies` has got: to the quote at (supplier, quote), and past so many parts and caps.
+spec fn is_listed_up_to(
+  listed: [Policy],
+  tender: Tender,
+  supplier: Int,
+  quote: Int,
+  parts: Int,
+  caps: Int,
+) -> Bool {
+  every policy: Policy {
+    is_passed = match policy {
+      :contract(s, p) => s < supplier or (s == supplier and p < quote)
+      :supplier_cap(s) => s < caps
+      :part_cap(p) | :second_source(p) => p < parts
+    }
+
+    listed.count_of(policy) == (if is_passed and is_in_force(tender, policy) { 1 } else { 0 })
+  }
+}
+
+// Says that `relaxed` is the tender with these policies lifted, and with every other term as it
+// was.
+pub spec fn lifts_only(policies: [Policy], tender: Tender, relaxed: Tender) -> Bool {
+  relaxed.source_share == tender.source_share
+    and relaxed.parts.size == tender.parts.size
+    and relaxed.suppliers.size == tender.suppliers.size
+    and (every p, part in tender.parts {
+      relaxed.parts[p] == Part {
+        ..part,
+        is_critical: part.is_critical and not policies.has(:second_source(p)),
+        share_cap: if policies.has(:part_cap(p)) { none } else { part.share_cap },
+      }
+    })
+    and (every s, supplier in tender.suppliers {
+      identical(relaxed.suppliers[s], Supplier {
+        ..supplier,
+        quotes: relaxed.suppliers[s].quotes,
+        share_cap: if policies.has(:supplier_cap(s)) { none } else { supplier.share_cap },
+      })
+    })
+    and every s, supplier in tender.suppliers {
+      every p, part in tender.parts {
+        quote = supplier.quotes.get(part.name)
+        relaxed.suppliers[s].quotes.get(part.name)
+          == if policies.has(:contract(s, p)) and quote is some(terms) {
+            Quote { ..terms, promised_share: 0 }
+          } else {
+            quote
+          }
+      }
+    }
+}
+
 // The same tender, with these of its policies lifted.
 pub fn Tender.without(self, policies: [Policy]) -> Tender {
+  claim lifts_only(policies, self, result)
+
   var relaxed = copy self
-  for policy in policies {
+  for done, policy in policies {
+    invariant lifts_only(policies[..done], self, relaxed)
+
     match policy {
       :contract(s, p) => {
         edit quote = relaxed.suppliers[s].quotes.get(@parts[p].name)
