@@ -1,7 +1,7 @@
 // The judge of every award. Whatever proposes the quantities, only `check` can make an Award.
 import ./amounts { Money, Percent, share_rounded_down }
 import ./coverage { Coverage, has_no_gap, has_no_negative_gap, is_served, tells_all }
-import ./orders { Order, Refusal, bill, follows_bid, units_in }
+import ./orders { Order, Refusal, bill, follows_bid, units_in, would_take }
 import ./tenders { Tender, needs_of, value_of_units }
 
 // `units[s][p]` is how many units of part p are ordered from supplier s.
@@ -95,7 +95,12 @@ fn exceeds(cap: Percent?, amount: Int, of: Int) -> Bool {
   cap is some(percent) and amount > share_rounded_down(of, percent)
 }
 
+pub spec fn may_order(tender: Tender, s: Int, units: [Int]) -> Bool {
+  keeps_caps(tender, s, units) and would_take(tender.suppliers[s], tender.parts, units)
+}
+
 fn check_order(tender: Tender, s: Size, units: [Int]) -> Order {
+  claim succeeds == may_order(tender, s, units)
   claim if succeeds { follows_bid(result, tender.suppliers[s], tender.parts) }
   claim if succeeds { keeps_caps(tender, s, units_in(result)) }
   claim if succeeds {
@@ -139,6 +144,9 @@ pub spec fn serves_every_part(tender: Tender, award: Award) -> Bool {
 // Prices these quantities, or fails with the first rule that they break.
 pub fn check(tender: Tender, units: Quantities) -> Award {
   require units.size == tender.suppliers.size
+
+  // It refuses nothing that the rules allow.
+  claim succeeds == every s, row in units { may_order(tender, s, row) }
   claim if succeeds {
     is_lawful(tender, result) and states_every_gap(tender, result)
   }

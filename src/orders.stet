@@ -45,6 +45,21 @@ pub spec fn can_deliver(supplier: Supplier, part: Part, units: Int) -> Bool {
   units % quote.pack_size == 0 and quote.minimum_units <= units <= quote.capacity
 }
 
+// What these units of a part cost before any discount or freight, in cents.
+spec fn goods_of(supplier: Supplier, part: Part, units: Int) -> Int {
+  if not 0 < units <= 1_000_000_000_000 { return 0 }
+  quote = supplier.quotes.get(part.name) else return 0
+  (units * quote.unit_price(units).units + 50) / 100
+}
+
+// Says that the supplier would take an order for `units[p]` of each part.
+pub spec fn would_take(supplier: Supplier, parts: [Part], units: [Int]) -> Bool {
+  if units.size != parts.size { return false }
+  goods = range_list(0, parts.size).sum(p => goods_of(supplier, parts[p], units[p]))
+  (every p, part in parts { can_deliver(supplier, part, units[p]) })
+    and (units.all(it => it == 0) or goods >= supplier.minimum_order.units)
+}
+
 pub spec fn is_priced(line: Line, supplier: Supplier, part: Part) -> Bool {
   if line.units <= 0 { return line.goods == 0 and line.freight == 0 }
   quote = supplier.quotes.get(part.name) else return false
@@ -70,6 +85,7 @@ pub spec fn follows_bid(order: Order, supplier: Supplier, parts: [Part]) -> Bool
 fn price_line(supplier: Supplier, part: Part, units: Int) -> Line {
   claim succeeds == can_deliver(supplier, part, units)
   claim if succeeds { result.units == units and is_priced(result, supplier, part) }
+  claim if succeeds { result.goods.units == goods_of(supplier, part, units) }
 
   if units == 0 { return Line { units, goods: 0, freight: 0 } }
   quote = supplier.quotes.get(part.name) else fail Refusal.not_quoted(part.name)
@@ -84,6 +100,7 @@ fn price_line(supplier: Supplier, part: Part, units: Int) -> Line {
 // Prices an order for `units[p]` of each part.
 pub fn price(supplier: Supplier, parts: [Part], units: [Int]) -> Order {
   require units.size == parts.size
+  claim succeeds == would_take(supplier, parts, units)
   claim if succeeds { follows_bid(result, supplier, parts) }
   claim if succeeds {
     every p, line in result.lines { line.units == units[p] }
@@ -97,6 +114,8 @@ pub fn price(supplier: Supplier, parts: [Part], units: [Int]) -> Order {
   for p, part in parts { lines.push(price_line(supplier, part, units[p])) }
 
   goods = lines.sum(line => line.goods)
+  prove every p, line in lines { line.goods.units == goods_of(supplier, parts[p], units[p]) }
+  prove goods.units == range_list(0, parts.size).sum(p => goods_of(supplier, parts[p], units[p]))
   var freight = lines.sum(line => line.freight)
   if lines.any(line => line.units > 0) {
     if goods < supplier.minimum_order { fail Refusal.below_minimum_order }
