@@ -2,6 +2,7 @@
 // so a move goes straight to one, and then repairs what that upsets elsewhere.
 import random { Rng }
 import ./amounts { Money }
+import ./awards { Quantities }
 import ./drafts { Draft, Offer }
 
 pub type Mover {
@@ -23,9 +24,16 @@ pub fn Mover.new(seed: u64, steps: Size) -> Mover {
 
 // Returns false if the budget is used up.
 pub fn Mover.take_step(edit self) -> Bool {
+  claim result == (old @steps_left > 0) and @steps_left == old @steps_left - Int(result)
+
   if @steps_left == 0 { return false }
   @steps_left -= 1
   true
+}
+
+// How many new splits a call has tried so far. It counts the work, and not what a Mover records.
+pub spec fn splits_tried() -> Int {
+  Mover.split_again.calls.size + buy_surplus.calls.size + borrow_split.calls.size
 }
 
 pub fn Mover.one_in(edit self, n: Int) -> Bool { @rng.below(n) == 0 }
@@ -33,6 +41,9 @@ pub fn Mover.one_in(edit self, n: Int) -> Bool { @rng.below(n) == 0 }
 // Changes this offer, and perhaps others. The result may be worse or unlawful, so the caller has to
 // keep it or undo it.
 pub fn Mover.propose(edit self, edit draft: Draft, at: Size) {
+  claim splits_tried() <= old @steps_left - @steps_left
+  claim @steps_left < old @steps_left or @steps_left == 0
+
   if not @take_step() { return }
   units = @choose_units(draft, at)
   if units == draft.offers[at].units { return }
@@ -46,6 +57,11 @@ pub fn Mover.propose(edit self, edit draft: Draft, at: Size) {
   @split_again(edit draft, at, units)
   if @one_in(2) { trim(edit draft, at) }
   @repair(edit draft)
+}
+
+// Splits one part as another award does. The caller has to keep that or undo it.
+pub fn borrow_split(edit draft: Draft, part: Size, other: Quantities) {
+  draft.copy_part(part, other)
 }
 
 fn Mover.choose_units(edit self, draft: Draft, at: Size) -> Int {
@@ -141,6 +157,8 @@ fn trim(edit draft: Draft, at: Size) {
 }
 
 fn Mover.repair(edit self, edit draft: Draft) {
+  claim splits_tried() <= old @steps_left - @steps_left
+
   remedy: Remedy = match @rng.below(6) {
     0 => :buy_surplus
     1 | 2 => :walk_away
@@ -153,12 +171,14 @@ fn Mover.repair(edit self, edit draft: Draft) {
     (at, units) = @choose_repair(draft, remedy) else return
     if not @take_step() { return }
     if remedy == :buy_surplus and units > draft.offers[at].units {
-      draft.set(at, units)
+      buy_surplus(edit draft, at, units)
     } else {
       @split_again(edit draft, at, units)
     }
   }
 }
+
+fn buy_surplus(edit draft: Draft, at: Size, units: Int) { draft.set(at, units) }
 
 // Finds a supplier whose totals are wrong, and returns an offer with the units that would help.
 fn Mover.choose_repair(edit self, draft: Draft, remedy: Remedy) -> (Size, Int)? {

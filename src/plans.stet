@@ -3,6 +3,7 @@ import ./amounts { Money }
 import ./awards {
   Award, Gaps, Quantities, is_lawful, serves_every_part, states_every_gap, total_bill,
 }
+import ./moves { splits_tried }
 import ./search
 import ./tenders { Policy, Tender, lifts_only }
 
@@ -34,6 +35,7 @@ type Budget { left: Size, seed: u64 }
 fn Budget.search(edit self, tender: Tender, starts: [Quantities], steps: Size) -> Award {
   require steps <= @left
   claim is_lawful(tender, result) and states_every_gap(tender, result)
+  claim splits_tried() <= old @left - @left <= steps
 
   found = search.find(tender, starts, steps, @seed)
   @left -= found.steps_used
@@ -41,10 +43,13 @@ fn Budget.search(edit self, tender: Tender, starts: [Quantities], steps: Size) -
   found.award
 }
 
-pub fn make(tender: Tender, steps: Size = default_steps, seed: u64 = 0) -> Plan {
+pub fn make(tender: Tender, steps: Size = default_steps, seed: u64 = 0) -> Plan uses nothing {
   claim is_lawful(tender, result.award) and states_every_gap(tender, result.award)
   claim result.award.is_complete() == serves_every_part(tender, result.award)
   claim every comparison in result.comparisons { is_backed(comparison, tender, result.award) }
+
+  claim splits_tried() <= result.steps_used <= steps
+  claim terminates
 
   // Each policy gets a comparison of its own.
   claim result.comparisons.size == tender.policies().size + Int(tender.policies().size > 1)
@@ -88,6 +93,7 @@ fn run_pass(
   steps: Size,
 ) -> Award {
   claim is_lawful(tender, result) and states_every_gap(tender, result)
+  claim splits_tried() <= old budget.left - budget.left
   claim trials.size == (old trials).size
     and every at, trial in trials { trial.lifted == (old trials)[at].lifted }
 
@@ -128,6 +134,7 @@ pub spec fn is_backed(comparison: Comparison, tender: Tender, award: Award) -> B
 
 fn compare(tender: Tender, award: Award, lifted: [Policy], rivals: [Quantities]) -> Comparison {
   claim is_backed(result, tender, award) and result.lifted == lifted
+  claim if succeeds { splits_tried() == 0 }
 
   relaxed = tender.without(lifted)
   own = awards.check(relaxed, award.quantities()) catch breach {

@@ -7,7 +7,7 @@
 import ./amounts { Money }
 import ./awards { Award, Quantities, Rank }
 import ./drafts { Account, Draft }
-import ./moves { Mover }
+import ./moves { Mover, borrow_split, splits_tried }
 import ./tenders { Tender }
 
 pub data Found { award: Award, steps_used: Size }
@@ -35,6 +35,19 @@ type Search {
 // that aren't lawful can still lend their split of a part.
 pub fn find(tender: Tender, starts: [Quantities], steps: Size, seed: u64) -> Found {
   claim awards.is_lawful(tender, result.award) and awards.states_every_gap(tender, result.award)
+  claim splits_tried() <= result.steps_used <= steps
+  claim terminates
+
+  // Apart from those splits, a draft changes only when a whole award is loaded or an account is
+  // cleared.
+  claim never uses Draft.set except [
+    Mover.split_again,
+    moves.trim,
+    moves.buy_surplus,
+    Draft.copy_part,
+    Draft.clear_account,
+  ]
+  claim never uses Draft.copy_part except [borrow_split, Draft.copy_all]
 
   var search = Search {
     draft: Draft.new(tender),
@@ -51,6 +64,8 @@ pub fn find(tender: Tender, starts: [Quantities], steps: Size, seed: u64) -> Fou
 }
 
 fn Search.run(edit self, starts: [Quantities]) -> Quantities {
+  claim splits_tried() <= old @mover.steps_left - @mover.steps_left
+
   if @draft.offers.is_empty() { return @draft.quantities() }
 
   for start in starts { @merge(start) }
@@ -61,12 +76,15 @@ fn Search.run(edit self, starts: [Quantities]) -> Quantities {
 }
 
 // Early rounds are short, to try many shapes. Later ones are longer, to polish the best.
-fn Search.round_steps(self) -> Int {
+fn Search.round_steps(self) -> Size {
   used = @budget - @mover.steps_left
   min((used / 128).clamp(8 * @draft.offers.size, 100 * @draft.offers.size), @mover.steps_left)
 }
 
 fn Search.run_round(edit self) {
+  claim splits_tried() <= old @mover.steps_left - @mover.steps_left
+  claim @mover.steps_left < old @mover.steps_left or @mover.steps_left == 0
+
   contenders = min(2 + @mover.steps_left / (1 + @budget / 8), @shortlist.size)
   parent = @choose_entry(contenders)
   @draft.copy_all(@shortlist[parent].units)
@@ -137,6 +155,9 @@ fn Search.steered_cost(self) -> F64 {
 // Never widens the gaps, but may accept a rise in cost. At first a typical rise is `heat` times the
 // value of the part that's moved, and that falls to nothing by the end.
 fn Search.anneal(edit self, steps: Int, heat: F64) {
+  claim splits_tried() <= old @mover.steps_left - @mover.steps_left
+  claim @mover.steps_left <= max(0, old @mover.steps_left - steps)
+
   end = max(0, @mover.steps_left - steps)
   var cost = @steered_cost(), gaps = @draft.gaps
   while @mover.steps_left > end {
@@ -166,6 +187,8 @@ fn Search.shape(self) -> Shape {
 }
 
 fn Search.add_to_shortlist(edit self) {
+  claim splits_tried() <= old @mover.steps_left - @mover.steps_left
+
   shape = @shape()
   if @shortlist.find_where(entry => entry.shape == shape) is some(rival) {
     @merge(@shortlist.remove(rival).units)
@@ -185,6 +208,8 @@ fn Search.add_to_shortlist(edit self) {
 
 // Leaves the draft at least as good as both itself and `other`, even if no steps are left.
 fn Search.merge(edit self, other: Quantities) {
+  claim splits_tried() <= old @mover.steps_left - @mover.steps_left
+
   own = @draft.quantities()
   @borrow_splits(other)
   @keep_if_better((edit draft) => draft.copy_all(other))
@@ -192,9 +217,11 @@ fn Search.merge(edit self, other: Quantities) {
 }
 
 fn Search.borrow_splits(edit self, other: Quantities) {
+  claim splits_tried() <= old @mover.steps_left - @mover.steps_left
+
   for part in 0..@draft.needs.size {
     if not @mover.take_step() { return }
-    @keep_if_better((edit draft) => draft.copy_part(part, other))
+    @keep_if_better((edit draft) => borrow_split(edit draft, part, other))
   }
 }
 
