@@ -9,23 +9,44 @@ import os
 import random
 import re
 import subprocess
+from collections import namedtuple
 from fractions import Fraction
+from itertools import zip_longest
+
+COMPLETE = ("Every need is covered, every contract is honored, "
+            "and every critical part has a second source.")
+POLICIES = "What each policy adds to the cost"
+
+Audited = namedtuple("Audited", "cost orders added")
 
 
-def run(tender, steps):
-    """Returns the exit code, and the report as a list of rows under each heading."""
-    done = subprocess.run([os.environ["PROGRAM"], "-", "--steps", str(steps)],
+def run(tender, steps, seed):
+    """Returns the exit code, and the report as a list of headings, each with its rows."""
+    done = subprocess.run([os.environ["PROGRAM"], "-", "--steps", str(steps), "--seed", str(seed)],
                           input=json.dumps(tender), capture_output=True, text=True)
-    assert done.returncode in (0, 1), done.stderr
-    report = {}
-    for section in done.stdout.split("\n\n"):
-        title, *lines = section.splitlines()
-        report[title] = [re.split(r"  +", line.strip()) for line in lines]
-    return done.returncode, report
+    assert done.returncode in (0, 1) and not done.stderr, done.stderr
+    sections = [section.splitlines() for section in done.stdout.split("\n\n")]
+    return done.returncode, [(title, [re.split(r"  +", line.strip()) for line in lines])
+                             for title, *lines in sections]
 
 
 def number(cell):
     return Fraction(cell.replace(",", ""))
+
+
+def fixed(amount, places=2):
+    digits = Fraction(amount) * 10 ** places
+    assert digits.denominator == 1, amount
+    before, after = divmod(abs(int(digits)), 10 ** places)
+    return f"{'-' if amount < 0 else ''}{before:,}.{after:0{places}}"
+
+
+def percent(share):
+    return fixed(share).rstrip("0").rstrip(".") + "%"
+
+
+def counted(count, noun):
+    return f"{count:,} {noun}{'' if count == 1 else 's'}"
 
 
 def last_reached(tiers, amount, field, otherwise):
@@ -33,68 +54,151 @@ def last_reached(tiers, amount, field, otherwise):
     return max(reached, key=lambda tier: tier["from"])[field] if reached else otherwise
 
 
-def audit_order(supplier, rows):
-    """Returns the units of each part and the total, having checked every figure."""
-    bought, goods, freight = {}, 0, supplier.get("freight", 0)
-    for name, *cells in rows:
-        if name not in supplier["quotes"]:
-            continue
-        quote = supplier["quotes"][name]
-        packs, pack_size = map(number, cells[0].split(" x "))
-        units = bought[name] = number(cells[1])
-        assert pack_size == quote.get("pack_size", 1) and units == packs * pack_size
+def order_table(supplier, parts, bought):
+    """Returns the rows and the total of an order, having checked that the supplier would take it."""
+    rows = [["Part", "Packs", "Units", "Price", "Goods", "Freight"]]
+    goods, freight = 0, supplier.get("freight", 0)
+    for name in (part["name"] for part in parts if part["name"] in bought):
+        quote, units = supplier["quotes"][name], bought[name]
+        pack_size = quote.get("pack_size", 1)
+        packs, loose = divmod(units, pack_size)
+        assert packs > 0 and loose == 0
         assert quote.get("minimum_units", 0) <= units <= quote["capacity"]
         price = last_reached(quote.get("breaks", []), units, "price", quote["price"])
         line_goods = Fraction(math.floor(units * price * 100 + Fraction(1, 2)), 100)
         line_freight = packs * quote.get("freight_per_pack", 0)
-        assert list(map(number, cells[2:])) == [price, line_goods, line_freight]
+        rows.append([name, f"{packs:,} x {pack_size:,}", f"{units:,}", fixed(price, 4),
+                     fixed(line_goods), fixed(line_freight)])
         goods += line_goods
         freight += line_freight
 
     assert goods >= supplier.get("minimum_order", 0)
-    percent = last_reached(supplier.get("discounts", []), goods, "percent", 0)
-    total = goods - Fraction(math.floor(goods * percent), 100) + freight
-    assert number(rows[-1][1]) == total
-    return bought, total
+    if supplier.get("freight"):
+        rows.append(["Fixed freight", fixed(supplier["freight"])])
+    rows.append(["Subtotal", fixed(goods), fixed(freight)])
+    rate = last_reached(supplier.get("discounts", []), goods, "percent", 0)
+    discount = Fraction(math.floor(goods * rate), 100)
+    if rate:
+        rows.append([f"Discount of {percent(rate)}", fixed(-discount)])
+    total = goods - discount + freight
+    return rows + [["Total with freight", fixed(total)]], total
 
 
-def audit(tender, steps):
-    """Returns the award's cost."""
-    code, report = run(tender, steps)
-    tender = json.loads(json.dumps(tender), parse_float=Fraction)
+def totals_table(tender, orders, totals):
+    """Also checks each supplier's own cap."""
     parts, suppliers = tender["parts"], tender["suppliers"]
-    orders = []
-    for supplier in suppliers:
-        rows = report.get("Order from " + supplier["name"])
-        orders.append(audit_order(supplier, rows) if rows else ({}, 0))
-
-    lacks, value = [], {}
-    for part in parts:
-        name, need = part["name"], part["need"]
-        quotes = [supplier["quotes"].get(name, {}) for supplier in suppliers]
-        value[name] = min((quote["price"] for quote in quotes if quote), default=0)
-        units = [bought.get(name, 0) for bought, _ in orders]
-        assert "share_cap" not in part or max(units) * 100 <= need * part["share_cap"]
-        if sum(units) < need:
-            lacks.append(f"{name}: the need is uncovered by {int(need - sum(units)):,}")
-        for supplier, quote, given in zip(suppliers, quotes, units):
-            short = math.ceil(Fraction(need * quote.get("promised_share", 0), 100) - given)
-            if short > 0:
-                lacks.append(f"{name}: the contract with {supplier['name']} is short by {short:,}")
-        if part.get("critical") and sum(given * 10 >= need for given in units) < 2:
-            lacks.append(f"{name}: there's no second source")
-
-    stated = [re.sub(" units?$", "", row[0]) for row in report.get("What this award lacks", [])]
-    assert stated == lacks and code == bool(lacks), (stated, lacks)
-
+    value = {part["name"]: min((supplier["quotes"][part["name"]]["price"] for supplier in suppliers
+                                if part["name"] in supplier["quotes"]), default=0) for part in parts}
     all_needs = sum(part["need"] * value[part["name"]] for part in parts)
-    for supplier, (bought, _) in zip(suppliers, orders):
-        share = sum(units * value[name] for name, units in bought.items()) * 100 / all_needs
-        assert "share_cap" not in supplier or share <= supplier["share_cap"]
+    rows = [["Supplier", "Cost", "Share of needs", "Cap"]]
+    for supplier, bought, total in zip(suppliers, orders, totals):
+        share = Fraction(sum(units * value[name] for name, units in bought.items()) * 100, all_needs)
+        shown = fixed(Fraction(math.ceil(share * 100), 100)).replace(",", "")
+        rows.append([supplier["name"], fixed(total), shown + "%"])
+        if "share_cap" in supplier:
+            assert share <= supplier["share_cap"]
+            rows[-1].append(percent(supplier["share_cap"]))
+    return rows + [["Total", fixed(sum(totals))]]
 
-    cost = sum(total for _, total in orders)
-    assert number(report["Totals"][-1][1]) == cost
-    return cost
+
+def needs_table(tender, orders):
+    """Also checks each part's cap."""
+    rows = [["Part", "Need", "Bought", "Surplus", "Uncovered"]]
+    for part in tender["parts"]:
+        need, units = part["need"], [bought.get(part["name"], 0) for bought in orders]
+        assert "share_cap" not in part or max(units) * 100 <= need * part["share_cap"]
+        amounts = [need, sum(units), max(0, sum(units) - need), max(0, need - sum(units))]
+        rows.append([part["name"]] + [f"{amount:,}" for amount in amounts])
+    return rows
+
+
+def promised_units(part, quote):
+    return math.ceil(Fraction(part["need"] * quote.get("promised_share", 0), 100))
+
+
+def is_source(tender, part, units):
+    return units > 0 and units * 100 >= part["need"] * tender.get("second_source_share", 10)
+
+
+def lacks(tender, orders):
+    for part in tender["parts"]:
+        name, need = part["name"], part["need"]
+        units = [bought.get(name, 0) for bought in orders]
+        if sum(units) < need:
+            yield f"{name}: the need is uncovered by {counted(need - sum(units), 'unit')}"
+        for supplier, given in zip(tender["suppliers"], units):
+            short = promised_units(part, supplier["quotes"].get(name, {})) - given
+            if short > 0:
+                yield (f"{name}: the contract with {supplier['name']} "
+                       f"is short by {counted(short, 'unit')}")
+        sources = sum(is_source(tender, part, given) for given in units)
+        if part.get("critical") and need > 0 and sources < 2:
+            yield f"{name}: there's no second source"
+
+
+def policies(tender):
+    """Maps each row of the policies' table to the fields that it lifts, as (record, field) pairs."""
+    found = {}
+    for supplier in tender["suppliers"]:
+        if "share_cap" in supplier:
+            found[f"Share cap on {supplier['name']}"] = [(supplier, "share_cap")]
+        for name in (part["name"] for part in tender["parts"]):
+            quote = supplier["quotes"].get(name, {})
+            if quote.get("promised_share"):
+                found[f"Contract with {supplier['name']} for {name}"] = [(quote, "promised_share")]
+    for part in tender["parts"]:
+        if "share_cap" in part:
+            found[f"Share cap for {part['name']}"] = [(part, "share_cap")]
+        if part.get("critical"):
+            found[f"Second source for {part['name']}"] = [(part, "critical")]
+    if len(found) > 1:
+        found["All of these together"] = sum(found.values(), [])
+    return found
+
+
+def read_policies(tender, rows):
+    """Returns what each policy adds, as (units owed, units uncovered, missing sources, cost)."""
+    assert rows[0] == ["Policy", "Adds about"]
+    assert [row[0] for row in rows[1:]] == list(policies(tender))
+    added = {}
+    for name, cost, *note in rows[1:]:
+        changes = dict(change.rsplit(" ", 1) for cell in note for change in cell.split(", "))
+        gaps = [number(changes.pop(label, "0"))
+                for label in ("units short of contracts", "uncovered units", "missing sources")]
+        added[name] = (*gaps, number(cost))
+        assert not changes, changes
+        assert added[name] >= (0, 0, 0, 0), f"{name} is said to make the award better"
+    return added
+
+
+def audit(tender, steps, seed=0):
+    """Reads only the quantities and the policies' figures, and works out the rest of the report."""
+    code, report = run(tender, steps, seed)
+    tender = json.loads(json.dumps(tender), parse_float=Fraction)
+    tables, expected, orders, totals = dict(report), [], [], []
+    for supplier in tender["suppliers"]:
+        title = f"Order from {supplier['name']}"
+        bought = {row[0]: int(number(row[2])) for row in tables.get(title, [])[1:] if len(row) == 6}
+        rows, total = order_table(supplier, tender["parts"], bought) if bought else (None, 0)
+        expected += [(title, rows)] if bought else []
+        orders.append(bought)
+        totals.append(total)
+
+    expected.append(("Totals", totals_table(tender, orders, totals)))
+    expected.append(("Needs", needs_table(tender, orders)))
+    lacking = [[line] for line in lacks(tender, orders)]
+    expected.append(("What this award lacks", lacking) if lacking else (COMPLETE, []))
+    assert code == bool(lacking)
+
+    added = {}
+    if policies(tender):
+        added = read_policies(tender, tables[POLICIES])
+        expected.append((POLICIES, tables[POLICIES]))
+
+    ending = f"This is the best found in {counted(steps, 'step')}. A better award may exist."
+    for printed, worked_out in zip_longest(report, expected + [(ending, [])]):
+        assert printed == worked_out, (printed, worked_out)
+    return Audited(sum(totals), orders, added)
 
 
 def factory(seed, part_count):
@@ -166,13 +270,19 @@ def check_against_exact_answer(seed):
         return min(best(rest[1:], tables), rest[0]["freight"] + best(rest[1:], used))
 
     exact = best(suppliers, [[0] + [math.inf] * part["need"] for part in parts])
-    assert audit({"parts": parts, "suppliers": suppliers}, 5_000_000) == exact
+    assert audit({"parts": parts, "suppliers": suppliers}, 5_000_000).cost == exact
 
 
 if __name__ == "__main__":
     audit(factory(1, 500), 10_000_000)
     for seed in range(20):
         audit(factory(seed, 12), 10 ** (seed % 6))
+    for seed, share in enumerate([0, 0.01, 12.5, 35, 50, 100] * 3):
+        tender = {**factory(seed, 12), "second_source_share": share}
+        tender["parts"][0].update(need=0, critical=True)
+        audit(tender, 10 ** (2 + seed // 6))
+    with open(os.path.join(os.path.dirname(__file__), "../examples/factory.json")) as example:
+        audit(json.load(example), 100_000)
     audit(extremes(), 1_000_000)
     for seed in range(4):
         check_against_exact_answer(seed)
