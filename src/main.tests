@@ -40,6 +40,12 @@ test "bad input exits with 2, and says where the mistake is" with scenarios {
       == refusal(`"parts[3].need": must be 0 to 1000000000000`)
     expect run_command("-", input: text.replace(`"name": "Motor"`, `"name": "Engine"`))
       == refusal(`Ashby quotes for "Motor", which isn't in the parts`)
+    expect run_command("-", input: text.replace(`"name": "Corvo"`, `"name": "ashby"`))
+      == refusal(`"ashby" is listed twice`)
+    expect run_command("-", input: text.replace(`"name": "Corvo"`, `"name": ""`))
+      == refusal("a name is blank, or has a control character in it")
+    expect run_command("-", input: text.replace(`"need": 750`, `"need": 1000000000000`))
+      == refusal("the needs and capacities together are worth over 100,000,000,000,000")
   })
 }
 

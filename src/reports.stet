@@ -2,6 +2,7 @@
 import unicode { Align }
 import ./amounts { Money, Percent, Points, Price, whole }
 import ./awards { Award, Gaps }
+import ./coverage { has_no_gap }
 import ./orders { Order }
 import ./plans { Plan }
 import ./tenders { Policy, Tender }
@@ -84,12 +85,15 @@ fn needs_section(tender: Tender, award: Award) -> Text {
   section("Needs", rows)
 }
 
-fn gaps_section(tender: Tender, award: Award) -> Text {
-  if award.is_complete() {
-    return "Every need is covered, every contract is honored, and every critical part has a second source.\n"
-  }
+const all_is_well =
+  "Every need is covered, every contract is honored, and every critical part has a second source.\n"
 
-  var out = "What this award lacks\n"
+fn gaps_section(tender: Tender, award: Award) -> Text {
+  claim (result == all_is_well) == every part in award.coverage { has_no_gap(part) }
+
+  if award.is_complete() { return all_is_well }
+
+  var out = ""
   for p, part in tender.parts {
     coverage = award.coverage[p]
     if coverage.uncovered > 0 {
@@ -105,7 +109,7 @@ fn gaps_section(tender: Tender, award: Award) -> Text {
     if coverage.missing_sources > 0 { out.add("  {part.name}: there's no second source\n") }
   }
 
-  out
+  "What this award lacks\n" + out
 }
 
 fn policies_section(tender: Tender, plan: Plan) -> Text {

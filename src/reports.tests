@@ -79,6 +79,20 @@ test "everything that the award lacks is stated" {
   expect not report.contains("Every need is covered")
 }
 
+// By hand: Acme's own cap is worth 1,000. With the gears' cap, that's 50 gears and 500 bolts.
+// Without it, the contract comes first and takes it all, in 100 gears.
+test "a policy that widens one gap and narrows another shows both" {
+  report = report_of(`
+    {"parts": [{"name": "gear", "need": 100, "share_cap": 50}, {"name": "bolt", "need": 1000}],
+     "suppliers": [
+      {"name": "Acme", "share_cap": 50,
+       "quotes": {"gear": {"price": 10, "capacity": 500, "promised_share": 100},
+                  "bolt": {"price": 1, "capacity": 5000}}}
+    ]}
+    `)
+  expect report.contains("0.00  uncovered units -450, units short of contracts +50\n")
+}
+
 test "a tender that needs nothing has a report too" {
   report = report_of(`{"parts": [], "suppliers": [{"name": "Acme", "quotes": {}}]}`)
   expect report.contains("Total     0.00\n")

@@ -19,4 +19,5 @@ example="$(dirname "$0")/../examples/factory.json"
 expect 0 'Every need is covered' "$PROGRAM" "$example"
 expect 1 'Motor: the need is uncovered by 750 units' "$PROGRAM" "$example" --steps 0
 expect 2 'no such file or folder' "$PROGRAM" missing
+expect 3 'the output is incomplete' sh -c '"$0" "$1" --steps 1000 > /dev/full' "$PROGRAM" "$example"
 expect 0 usage "$PROGRAM" --help
