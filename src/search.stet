@@ -105,6 +105,8 @@ fn Search.choose_entry(edit self, few: Int) -> Int { @mover.rng.between(0, @move
 
 // Gives up to three suppliers a new aim. The rest are either held where they are, or left free.
 fn Search.choose_aims(edit self) {
+  claim @mover.steps_left == old @mover.steps_left
+
   @pull = 0.05 + 0.3 * @mover.rng.float()
   holds_discounts = @mover.one_in(2)
   for s, account in @draft.accounts {
@@ -187,6 +189,7 @@ fn Search.shape(self) -> Shape {
 }
 
 fn Search.add_to_shortlist(edit self) {
+  claim @mover.steps_left <= old @mover.steps_left
   claim splits_tried() <= old @mover.steps_left - @mover.steps_left
 
   shape = @shape()
