@@ -60,7 +60,11 @@ policies' searches too.
 
 A policy's cost is the difference from the best award that was found with only that policy lifted. So
 the costs needn't add up, and each is an estimate. On made-up tenders of 30 and 200 parts, changing
-the seed moved the total by up to 0.2%, and one policy's cost by up to 0.6% of the total.
+the seed moved the total by up to 0.2%. On four of 40 parts with caps and discounts, a policy's cost
+differed from that of far longer searches by about 0.03% of the total on average, and by up to 0.8%.
+That can be more than the policy's whole cost, so **0.00 means that no saving was found**: about one
+in seven of the policies that cost over 0.02% of the total was shown so. Before you act on a figure,
+try more steps and several seeds.
 
 The default budget takes under 10 seconds for up to 200 parts. Time and memory then grow with parts
 times policies: 2,000 parts with 1,000 policies took a minute and 900 MB.
@@ -95,23 +99,42 @@ says which rule they break. The search is in `search`, `moves` and `drafts`, and
 that same check.
 
 ## What's proved
-The search isn't proved. These rules are **checked on every call**, and it's proved that an award
-which passes the check meets them:
+The proofs start from the tender once it's been read, and cover the calls that return.
+
+The search's moves aren't proved to be lawful. These rules are **checked on every call**, and the
+program stops if one is broken. It's proved that the check passes just the awards that meet them:
 - Every quantity is a whole number of packs, within the quote's capacity.
 - No order is below a quote's or a supplier's minimum.
-- No supplier exceeds a part's share cap, or its own. Adding up the values for its own is only tested.
-- Each alternative that a policy's cost comes from meets those rules too, apart from that policy.
-  Lifting just the one policy is only tested.
+- No supplier exceeds a part's share cap, or its own, with each part at its lowest list price.
 
-These are **proved** of every award that's returned:
+These are **proved** of every plan:
 - A price break or a discount is applied only if its threshold is reached, and then the best one is.
-- Each order's goods, discount and freight are right to the cent. Adding them up is only tested.
-- The award records each part's uncovered units, the units that each contract is short, and whether a
-  critical part lacks a second source. Printing them is only tested.
+- Each order's goods, discount, freight and total are right to the cent, and so is the award's cost.
+  No order's total is negative, and a supplier that gets nothing charges nothing.
+- The award records each part's uncovered units, the units that each contract is short, and the
+  sources that a critical part lacks.
+- The award counts as complete just when its orders cover every need, honor every contract and give
+  every critical part two sources. Just then, the report's section on gaps says "Every need is
+  covered", and the command exits with 0 and not 1, unless its output was lost.
+- Every policy gets one comparison, and if there are several, there's one for them all.
+- A policy's cost is the award's cost less that of an alternative, which passes the check with just
+  that policy lifted and every other term as it was.
+- The search ends, and tries no more splits than its budget, counting the policies' searches. That
+  isn't a limit on time: setting up each search, loading a whole award and checking one take no steps.
+- No two parts, and no two suppliers, have exactly the same name.
+
+The compiler checks that making a plan uses no clock, file or outside randomness, so the same input,
+budget and seed give the same answer.
 
 These are **only tested**:
 - The search finds a good award, and honors contracts and second sources where it can. It matches
-  exact answers on small tenders with every kind of rule, and on 60 parts with breaks and freight.
-- It keeps to its budget, and gives the same answer for the same input, budget and seed.
-- The check accepts every award that it should, and no accepted tender overflows.
-- Reading the input, and the printed report, which test/audit.py works out again independently.
+  exact answers on small tenders with every kind of rule, and on 40 and 60 parts without discounts,
+  minimum orders or suppliers' caps.
+- A policy's cost is close to the truth, its note on gaps is right, and it's never said to make the
+  award better. test/policy_costs.py compares the figures with exact answers on those tenders of 40
+  parts. With every kind of term, it can only compare them with this program's own longer searches.
+- The search's answer always passes the check, and no accepted tender overflows.
+- Reading the input, and refusing bad input.
+- The rest of the printed report. test/audit.py takes the quantities from it, and works out every
+  other row independently. In the policies' table it checks the names and the signs, since the
+  alternatives aren't printed.
