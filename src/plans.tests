@@ -1,3 +1,4 @@
+import ./amounts { UnitMoney }
 import ./bids { Quote, Supplier }
 import ./samples { best_rank, small_tender }
 import ./tenders { Part }
@@ -31,6 +32,19 @@ test "a cap that leaves a need uncovered is charged with that, and not just cred
 
   [cap] = make(tender, 1000).comparisons else panic("there's one policy")
   expect cap.added_cost == -40 and cap.added_gaps == Gaps { uncovered: 40 }
+}
+
+// Each second source takes 10 of the 100 units, at 1.00 more for each.
+test "every policy is priced when there are many of them" {
+  parts = List.filled_by(100, p => Part { name: "part {p}", need: 100, is_critical: true })
+  suppliers = List.filled_by(2, s => Supplier {
+    name: "supplier {s}",
+    quotes: Map.of(parts, part => (part.name, Quote { price: UnitMoney(1 + s), capacity: 100 })),
+  })
+
+  plan = make(Tender.new(parts, suppliers), 100_000)
+  expect plan.award.cost() == 11_000
+  expect plan.comparisons[..100].count(comparison => comparison.added_cost == 10) == 100
 }
 
 test "on a small tender, the award and each alternative are the best there are" {
