@@ -9,8 +9,8 @@ import ./tenders { Policy, Tender, lifts_only }
 
 pub const default_steps = 20_000_000
 
-// The first search gets two fifths of the budget, and these passes over the policies share the
-// rest.
+// The first search gets two fifths of the budget. These passes over the policies share the rest
+// equally with `adjust_trials`.
 const passes = 3
 
 // How the award compares with the best that was found with some policies lifted.
@@ -43,6 +43,17 @@ fn Budget.search(edit self, tender: Tender, starts: [Quantities], steps: Size) -
   found.award
 }
 
+fn Budget.adjust(edit self, tender: Tender, award: Award, trial: Trial, steps: Size) -> Quantities {
+  require steps <= @left
+  claim splits_tried() <= old @left - @left <= steps
+
+  relaxed = tender.without(trial.lifted)
+  found = search.adjust(relaxed, trial.lifted, award.quantities(), trial.best, steps, @seed)
+  @left -= found.steps_used
+  @seed +%= 1
+  found.award.quantities()
+}
+
 pub fn make(tender: Tender, steps: Size = default_steps, seed: u64 = 0) -> Plan uses nothing {
   claim is_lawful(tender, result.award) and states_every_gap(tender, result.award)
   claim result.award.is_complete() == serves_every_part(tender, result.award)
@@ -69,8 +80,10 @@ pub fn make(tender: Tender, steps: Size = default_steps, seed: u64 = 0) -> Plan 
   }
 
   for pass in 0..passes {
-    award = run_pass(tender, award, edit trials, edit budget, budget.left / (passes - pass))
+    award = run_pass(tender, award, edit trials, edit budget, budget.left / (passes + 1 - pass))
   }
+
+  adjust_trials(tender, award, edit trials, edit budget)
 
   var comparisons = List<Comparison>()
   for trial in trials {
@@ -110,6 +123,32 @@ fn run_pass(
   }
 
   budget.search(tender, starts, budget.left - later_steps)
+}
+
+// A pass may be too short to reach a policy's part, and what it gains for the award afterward hides
+// as much of a trial's saving. So each trial ends with a search that starts from the final award.
+fn adjust_trials(tender: Tender, award: Award, edit trials: List<Trial>, edit budget: Budget) {
+  claim splits_tried() <= old budget.left - budget.left
+  claim trials.size == (old trials).size
+    and every at, trial in trials { trial.lifted == (old trials)[at].lifted }
+
+  trial_count = trials.size
+  var effort_left = trials.sum(trial => effort(trial.lifted, trial_count))
+  for edit trial in trials {
+    own_effort = effort(trial.lifted, trial_count)
+    share =
+      budget.left.mul_div(own_effort, effort_left, :floor) else panic("a share is at most all")
+    found = budget.adjust(tender, award, trial, share)
+    effort_left -= own_effort
+
+    // It's too late to change the award, and a saving that the policy allows isn't its cost.
+    if not improves_on(award, tender, found) { trial.best = found }
+  }
+}
+
+fn improves_on(award: Award, tender: Tender, units: Quantities) -> Bool {
+  other = awards.check(tender, units) catch _ { return false }
+  other.rank() < award.rank()
 }
 
 // Lifting a supplier's cap can reshape the whole award, so it needs a longer search than one part.

@@ -8,11 +8,12 @@ import ./amounts { Money }
 import ./awards { Award, Quantities, Rank }
 import ./drafts { Account, Draft }
 import ./moves { Mover, borrow_split, splits_tried }
-import ./tenders { Tender }
+import ./tenders { Policy, Tender }
 
 pub data Found { award: Award, steps_used: Size }
 
 const shortlist_size = 24
+const max_descents = 64  // Each one loads the whole award, which takes time but no steps.
 
 // For each supplier, the highest threshold that its goods reach, or none if it gets nothing.
 type Shape = List<Money?>
@@ -27,6 +28,7 @@ type Search {
   mover: Mover,
   budget: Size,
   aims: List<Aim>,
+  focus: List<Size>,            // The offers that a move may start from.
   pull: F64 = 0.0,              // What each cent that's short of an aim is counted as.
   shortlist: List<Entry> = [],  // The best comes first.
 }
@@ -49,18 +51,86 @@ pub fn find(tender: Tender, starts: [Quantities], steps: Size, seed: u64) -> Fou
   ]
   claim never uses Draft.copy_part except [borrow_split, Draft.copy_all]
 
-  var search = Search {
-    draft: Draft.new(tender),
+  var search = Search.new(tender, steps, seed)
+  units = search.run(starts)
+  search.finish(tender, units)
+}
+
+// Looks near `start` for an award that's better than `rival`, and returns the better one. Both have
+// to be lawful. It moves only the offers that the lifted policies held back, and whatever that
+// upsets, so one part's policy needs few steps however large the tender is.
+pub fn adjust(
+  tender: Tender,
+  lifted: [Policy],
+  start: Quantities,
+  rival: Quantities,
+  steps: Size,
+  seed: u64,
+) -> Found {
+  claim splits_tried() <= result.steps_used <= steps
+  claim terminates
+
+  // As in `find`, no other change to a draft escapes the count.
+  claim never uses Draft.set except [
+    Mover.split_again,
+    moves.trim,
+    moves.buy_surplus,
+    Draft.copy_part,
+    Draft.clear_account,
+  ]
+  claim never uses Draft.copy_part except [borrow_split, Draft.copy_all]
+
+  var search = Search.new(tender, steps, seed)
+  search.focus_on(lifted)
+  units = search.descend(start, rival)
+  search.finish(tender, units)
+}
+
+fn Search.new(tender: Tender, steps: Size, seed: u64) -> Search {
+  draft = Draft.new(tender)
+  Search {
+    focus: List.filled_by(draft.offers.size, at => at),
+    draft,
     mover: Mover.new(seed, steps),
     budget: steps,
     aims: List.filled(tender.suppliers.size, Aim.none_in_particular),
   }
+}
 
-  award = awards.check(tender, search.run(starts)) catch breach {
+fn Search.finish(self, tender: Tender, units: Quantities) -> Found {
+  award = awards.check(tender, units) catch breach {
     panic("the search keeps only lawful drafts, but this one has {breach}")
   }
 
-  Found { award, steps_used: steps - search.mover.steps_left }
+  Found { award, steps_used: @budget - @mover.steps_left }
+}
+
+fn Search.focus_on(edit self, lifted: [Policy]) {
+  match lifted {
+    [:contract(_, p) | :part_cap(p) | :second_source(p)] => @focus = @draft.needs[p].offers
+    [:supplier_cap(s)] => @focus = @draft.accounts[s].offers
+    else => {}
+  }
+}
+
+// A descent takes the first saving that it meets, which can shut out a larger one. So this makes
+// several from the same start.
+fn Search.descend(edit self, start: Quantities, rival: Quantities) -> Quantities {
+  claim splits_tried() <= old @mover.steps_left - @mover.steps_left
+
+  if @focus.is_empty() { return rival }
+
+  steps = max(20 * @focus.size, @budget.ceil_div(max_descents))
+  @draft.copy_all(rival)
+  var best = copy rival, best_rank = @draft.rank()
+  while @mover.steps_left > 0 {
+    @draft.copy_all(start)
+    @draft.keep()
+    @anneal(steps, 0.0)
+    if @draft.rank() < best_rank { (best, best_rank) = (@draft.quantities(), @draft.rank()) }
+  }
+
+  best
 }
 
 fn Search.run(edit self, starts: [Quantities]) -> Quantities {
@@ -163,7 +233,7 @@ fn Search.anneal(edit self, steps: Int, heat: F64) {
   end = max(0, @mover.steps_left - steps)
   var cost = @steered_cost(), gaps = @draft.gaps
   while @mover.steps_left > end {
-    at = @mover.rng.below(@draft.offers.size)
+    at = @focus[@mover.rng.below(@focus.size)]
     @mover.propose(edit @draft, at)
     if not @draft.is_lawful() or @draft.gaps > gaps {
       @draft.undo()
