@@ -55,16 +55,18 @@ says what gives way when policies conflict.
 
 ## How far to trust the figures
 The search doesn't promise the cheapest award, or that a gap can't be closed. If one surprises you,
-try more steps or another seed. A step tries one new split of one part, and the budget covers the
-policies' searches too.
+try more steps or another seed. Suppliers' caps that add up to exactly 100% leave no slack, and the
+search may then leave a pack uncovered that could be bought. A step tries one new split of one part,
+and the budget covers the policies' searches too.
 
 A policy's cost is the difference from the best award that was found with only that policy lifted. So
 the costs needn't add up, and each is an estimate. On made-up tenders of 30 and 200 parts, changing
 the seed moved the total by up to 0.2%. On four of 40 parts with caps and discounts, a policy's cost
 differed from that of far longer searches by about 0.03% of the total on average, and by up to 0.8%.
 That can be more than the policy's whole cost, so **0.00 means that no saving was found**: about one
-in seven of the policies that cost over 0.02% of the total was shown so. Before you act on a figure,
-try more steps and several seeds.
+in seven of the policies that cost over 0.02% of the total was shown so. The savings that get missed
+are mostly those that need several parts to move together. Before you act on a figure, try more steps
+and several seeds.
 
 The default budget takes under 10 seconds for up to 200 parts. Time and memory then grow with parts
 times policies: 2,000 parts with 1,000 policies took a minute and 900 MB.
@@ -118,7 +120,7 @@ These are **proved** of every plan:
   covered", and the command exits with 0 and not 1, unless its output was lost.
 - Every policy gets one comparison, and if there are several, there's one for them all.
 - A policy's cost is the award's cost less that of an alternative, which passes the check with just
-  that policy lifted and every other term as it was.
+  that policy lifted and every other term as it was. That the alternative is a good one is only tested.
 - The search ends, and tries no more splits than its budget, counting the policies' searches. That
   isn't a limit on time: setting up each search, loading a whole award and checking one take no steps.
 - No two parts, and no two suppliers, have exactly the same name.
@@ -133,6 +135,8 @@ These are **only tested**:
 - A policy's cost is close to the truth, its note on gaps is right, and it's never said to make the
   award better. test/policy_costs.py compares the figures with exact answers on those tenders of 40
   parts. With every kind of term, it can only compare them with this program's own longer searches.
+  On up to 500 parts, test/plain_savings.py checks that no figure is below what handing one printed
+  line to another supplier would save.
 - The search's answer always passes the check, and no accepted tender overflows.
 - Reading the input, and refusing bad input.
 - The rest of the printed report. test/audit.py takes the quantities from it, and works out every
