@@ -1,29 +1,7 @@
 # Notes
 
 ## Open questions
-SPEC.md leaves these open. Each is followed by what the program does today.
-- **What is a share a share of?** Of the need, and not of the money spent. A part's cap and a
-  contract are percentages of that part's need. A supplier's cap is a percentage of all the needs
-  together, with each part valued at its lowest list price. A share of spending could be brought
-  under its cap by buying useless stock from someone else.
-- **Should a quote that can't be used set a part's value?** It does. If someone quotes 0.01 for motors
-  with a capacity of 0, motors count for almost nothing in every supplier's cap. A supplier capped at
-  30% can then get 91% of the spending, and be shown at 0.10%. The alternatives are to use the median
-  list price, or to let the buyer give each part a value.
-- **What gives way when the policies conflict?** Never a capacity, a minimum order or a share cap.
-  Within those, contracts come first, then covering the need, then second sources, and then cost.
-  An award that falls short is still printed, with what it lacks.
-- **Is a contract worth any amount of surplus?** Yes. To honor a promise of 5 units to a supplier with
-  a large minimum order, the award buys 5,000 where 100 are needed. The report shows the surplus and
-  the contract's cost. The alternative is to limit the surplus, and report the contract as short.
-- **Must a need be covered whenever it can be?** No, the search only tries. With two suppliers capped
-  at 50% each, or five at 20%, it may leave a pack uncovered and exit with 1, though an even split
-  would cover everything. To promise that, it would need an exact solver.
-- **Should the report warn that a policy's cost is rough?** It only says "Adds about". A 0.00 may mean
-  that no saving was found, above all with a small budget, and only README.md says so.
-- **May an award buy more than is needed?** Yes, if a pack size, a minimum or a policy calls for it,
-  or if reaching a price break or a discount lowers the total. The surplus is given no value.
-- **How much makes a second source?** 10% of the part's need, unless the buyer sets another share.
+There are none.
 
 ## Rules that must always hold
 1. Every quantity that I order is a whole number of packs, within the supplier's capacity.
@@ -36,6 +14,18 @@ SPEC.md leaves these open. Each is followed by what the program does today.
 7. The search stays within my step budget, and the same input gives me the same answer.
 
 ## Other rules
+- Shares are of the need, and not of the money spent. A part's cap and a contract are percentages of
+  that part's need. A supplier's cap is a percentage of all the needs together, each at its part's value.
+- When policies conflict, a capacity, a minimum order or a share cap never gives way. Within those,
+  contracts come first, then covering the need, then second sources, and then cost. An award that falls
+  short is still printed, with what it lacks.
+- A contract is binding, so it's honored even if that takes surplus, which is shown.
+- An award may also buy surplus if a pack size, a minimum or another policy calls for it, or if reaching
+  a price break or a discount lowers the total. The surplus counts as worth nothing.
+- A second source has at least 10% of the part's need, unless the buyer sets another share.
+- The search only tries to cover a need, and states what it leaves.
+- If any row of the policies' table shows 0.00 with no note on gaps, the report's last line warns that
+  the policy may still have a cost. Otherwise there's no such line.
 - Shortfalls are compared in units, whatever the part. When a supplier's cap can't stretch to
   everything, that favors covering cheap parts.
 - A contract that can't be honored, as when it's above a capacity or a cap, is met as nearly as it can
