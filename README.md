@@ -23,6 +23,7 @@ The example has six suppliers. Its report ends like this:
       All of these together               3,811.95
 
     This is the best found in 20,000,000 steps. A better award may exist.
+    A policy shown at 0.00 may still have a cost: no saving was found without it.
 
 The exit code is 0 for a complete award, and 1 for one that leaves a need uncovered, a contract short
 or a critical part without a second source. It's 2 for bad input, and 3 if output was lost.

@@ -19,8 +19,18 @@ pub fn text(tender: Tender, plan: Plan) -> Text {
   if not plan.comparisons.is_empty() { sections.push(policies_section(tender, plan)) }
   sections.push(
     "This is the best found in {plan.steps_used.with_noun("step")}. A better award may exist.\n"
+      + zero_cost_warning(plan)
   )
   sections.join("\n")
+}
+
+// It's empty unless a row of the policies' table makes a policy look free.
+fn zero_cost_warning(plan: Plan) -> Text {
+  if not plan.comparisons.any(row => row.added_cost == 0 and row.added_gaps == Gaps {}) {
+    return ""
+  }
+
+  "A policy shown at 0.00 may still have a cost: no saving was found without it.\n"
 }
 
 fn order_section(tender: Tender, s: Size, order: Order) -> Text {

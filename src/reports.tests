@@ -1,4 +1,4 @@
-import ./amounts { Charge, Percent, Units }
+import ./amounts { Charge, Percent, Points, Units }
 import ./bids { Discount, Quote, Supplier }
 import ./tenders { Part }
 
@@ -55,6 +55,7 @@ test "a whole report" {
       All of these together       300.00
 
     This is the best found in 10,000 steps. A better award may exist.
+    A policy shown at 0.00 may still have a cost: no saving was found without it.
 
     """
 }
@@ -91,6 +92,27 @@ test "a policy that widens one gap and narrows another shows both" {
     ]}
     `)
   expect report.contains("0.00  uncovered units -450, units short of contracts +50\n")
+}
+
+// In the last case the seals are free, so the cap costs nothing and leaves some uncovered.
+test "the report warns of a 0.00 just when its row has no note on gaps" {
+  (cap, discount, row, warns) = each(
+    (100, 0, " 0.00\n", true),
+    (90, 0, " -10.00  uncovered units +10\n", false),
+    (90, 100, " 0.00  uncovered units +10\n", false),
+  )
+  acme = Supplier {
+    name: "Acme",
+    quotes: Map.of_pairs([("seal", Quote { price: 1, capacity: 100 })]),
+    discounts: [Discount { from: 0, percent: Points(discount) }],
+  }
+
+  tender = Tender.new([Part { name: "seal", need: 100, share_cap: Points(cap) }], [acme])
+  warning = "A policy shown at 0.00 may still have a cost: no saving was found without it.\n"
+  expect text(tender, plans.make(tender, 1000)).ends_with(
+    "{row}\nThis is the best found in 1,000 steps. A better award may exist.\n"
+      + if warns { warning } else { "" }
+  )
 }
 
 test "a tender that needs nothing has a report too" {

@@ -16,6 +16,7 @@ from itertools import zip_longest
 COMPLETE = ("Every need is covered, every contract is honored, "
             "and every critical part has a second source.")
 POLICIES = "What each policy adds to the cost"
+WARNING = "A policy shown at 0.00 may still have a cost: no saving was found without it."
 
 Audited = namedtuple("Audited", "cost orders added")
 
@@ -196,7 +197,8 @@ def audit(tender, steps, seed=0):
         expected.append((POLICIES, tables[POLICIES]))
 
     ending = f"This is the best found in {counted(steps, 'step')}. A better award may exist."
-    for printed, worked_out in zip_longest(report, expected + [(ending, [])]):
+    expected.append((ending, [[WARNING]] if (0, 0, 0, 0) in added.values() else []))
+    for printed, worked_out in zip_longest(report, expected):
         assert printed == worked_out, (printed, worked_out)
     return Audited(sum(totals), orders, added)
 
