@@ -49,6 +49,24 @@ test "bad input exits with 2, and says where the mistake is" with scenarios {
   })
 }
 
+test "a refusal names the part whose quote is wrong, in a file of one line" with scenarios {
+  gear = each(
+    `{"price": -1, "capacity": 10}`,
+    `{"price": 1}`,
+    `{"price": 1, "capacity": 10, "pack": 5}`,
+    `{"price": 1, "capacity": 10, "breaks": [{"from": 5, "price": 2}]}`,
+  )
+  input = `{"parts": [{"name": "Seal", "need": 10}, {"name": "Gear", "need": 10}], "suppliers": `
+    + `[{"name": "Acme", "quotes": {"Seal": {"price": 1, "capacity": 10}, "Gear": `
+    + gear
+    + `}}]}`
+  with_tool(() => {
+    outcome = run_command("-", input: input)
+    expect outcome.exit_code == 2 and outcome.stdout == "" and outcome.stderr.lines().size == 1
+    expect outcome.stderr.contains("Gear") and not outcome.stderr.contains("Seal")
+  })
+}
+
 test "damaged input is either refused or planned" (position: u16, new_byte: u8?) {
   var input = copy factory
   index = Int(position) % input.size
