@@ -1,4 +1,5 @@
 // These tests run the real main on a simulated machine.
+import json
 import server/scenarios { CommandResult, run_command }
 
 const factory: [u8] = embed "../examples/factory.json"
@@ -64,6 +65,55 @@ test "a refusal names the part whose quote is wrong, in a file of one line" with
     outcome = run_command("-", input: input)
     expect outcome.exit_code == 2 and outcome.stdout == "" and outcome.stderr.lines().size == 1
     expect outcome.stderr.contains("Gear") and not outcome.stderr.contains("Seal")
+  })
+}
+
+// Each has a different kind of mistake. NAME stands for the quote's own key.
+const bad_quotes: List<Text> = [
+  `{"price": 0, "capacity": 1}`,
+  `{"price": 0.00015, "capacity": 1}`,
+  `{"price": "1", "capacity": 1}`,
+  `{"price": 1, "capacity": null}`,
+  `{"price": 1, "capacity": 1, "promised_share": 101}`,
+  `{"capacity": 1}`,
+  `{"price": 1, "capacity": 1, "price": 1}`,
+  `{"price": 1, "capacity": 1, "a\nb\u001b": 1}`,
+  `{"price": 1, "capacity": 1, "\ud800": 1}`,
+  `{"price": 1, "capacity": 1, "breaks": null}`,
+  `{"price": 1, "capacity": 1, "breaks": [{"from": 5}]}`,
+  `{"price": 1, "capacity": 1, "breaks": [{"from": 5, "from": 5, "price": 1}]}`,
+  `{"price": 1, "capacity": 1, "breaks": [{"from": 5, "price": 2}]}`,
+  `{"price": 1, "capacity": 1, "breaks": ` + "[".repeat(20_000) + "]".repeat(20_000) + "}",
+  `{"price": 1, "capacity": 1}, NAME: {"price": 1, "capacity": 1}`,
+  `null`,
+  `[]`,
+]
+
+test "any mistake in any quote is refused with its part's whole name, on one safe line" (
+  supplier: u8,
+  position: u8,
+  name_end: Text,
+  padding: u8,
+  is_on_one_line: Bool,
+) with scenarios {
+  // Many programs write a letter such as this one as an escape.
+  name = "Gear {"ä".repeat(padding)}{name_end}"
+  key = json.quote(name).replace("ä", `\u00e4`)
+  comma = if is_on_one_line { ", " } else { ",\n" }
+  good = List.filled_by(3, p => `"Seal ` + "{p}" + `": {"price": 1, "capacity": 1}`)
+  with_tool(() => {
+    for bad in bad_quotes {
+      var quotes = List.filled(12, good)
+      quotes[supplier % 12].insert(position % 4, "{key}: {bad.replace("NAME", key)}")
+      suppliers = quotes.map(own => `{"name": "Acme", "quotes": {` + own.join(comma) + "}}")
+      input = `{"parts": [], "suppliers": [` + suppliers.join(comma) + "]}"
+
+      outcome = run_command("-", input: input)
+      line = outcome.stderr.trim_suffix("\n")
+      expect outcome.exit_code == 2 and not line.char_list().any(c => c.is_unsafe_to_print())
+      expect line.contains("\"{system.unquoted_line(name)}\"")
+      expect name.contains("Seal") or not line.contains("Seal")
+    }
   })
 }
 
