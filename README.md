@@ -31,7 +31,7 @@ or a critical part without a second source. It's 2 for bad input, and 3 if outpu
 ## The input
 It's a JSON file like [examples/factory.json](examples/factory.json), or `-` for standard input.
 Quantities are in units, prices are for one unit, and shares are percentages. The fields in bold are
-required, and an unknown field is refused.
+required, and an unknown field is refused. A refusal for a mistake inside a quote names its part.
 
 | In | Field | Meaning |
 |-|-|-|

@@ -28,6 +28,7 @@ pub data Supplier {
   share_cap: Percent? = none,  // The most that it may supply of all the needs together.
 } where discounts_only_grow(discounts), "a larger total can't have a smaller discount"
 
+Quote is Json
 Supplier is Json
 
 // Pricing takes the best tier that's reached, in whatever order they're listed. So it would

@@ -72,7 +72,8 @@ test "a refusal names the part whose quote is wrong, in a file of one line" with
 const bad_quotes: List<Text> = [
   `{"price": 0, "capacity": 1}`,
   `{"price": 0.00015, "capacity": 1}`,
-  `{"price": "1", "capacity": 1}`,
+  `{"price": "low", "capacity": 1}`,
+  `{"price": 1, "capacity": 1.0}`,
   `{"price": 1, "capacity": null}`,
   `{"price": 1, "capacity": 1, "promised_share": 101}`,
   `{"capacity": 1}`,

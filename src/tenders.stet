@@ -36,6 +36,7 @@ pub type TenderError =
   | bad_name
   | repeated_name(Text)
   | unknown_part(supplier: Text, part: Text)
+  | bad_quote(part: Text, json.Error)
   | too_large
 
 TenderError is Shown {
@@ -44,6 +45,7 @@ TenderError is Shown {
       :bad_name => "a name is blank, or has a control character in it"
       :repeated_name(name) => "\"{name}\" is listed twice"
       :unknown_part(supplier, part) => "{supplier} quotes for \"{part}\", which isn't in the parts"
+      :bad_quote(part, error) => "in the quote for \"{part}\": {error}"
       :too_large => "the needs and capacities together are worth over {max_worth.with_commas()}"
     }
   }
@@ -274,6 +276,38 @@ TenderFile is Json
 
 // An unknown field is refused, since a misspelled cap would otherwise be dropped without a word.
 pub fn from_json(text: [u8]) -> Tender {
-  TenderFile { parts, suppliers, second_source_share } = json.decode_strict<TenderFile>(text)
-  Tender.new(parts, suppliers, second_source_share)
+  file = json.decode_strict<TenderFile>(text) catch e {
+    part = part_at_fault(text, e) else fail e
+    fail TenderError.bad_quote(part, e)
+  }
+
+  Tender.new(file.parts, file.suppliers, file.second_source_share)
+}
+
+// If the error is in a quote, returns that quote's part. The error's path cuts a long name short
+// and leaves its escapes in, so this finds the first quote that's wrong, where the reading stopped.
+fn part_at_fault(text: [u8], error: json.Error) -> Text? {
+  [_, field, _, ..] = error.path.split('.').list() else return none
+  if json.unquote("\"{field}\"") != "quotes" { return none }
+
+  options = json.Options { allow_duplicates: true, keep_deeper_raw: true }
+  file = json.parse_with(text, options) catch _ { return none }
+  for supplier in try first_member(file.root(), "suppliers")?.as_list() {
+    var parts = Set<Text>()
+    for quote in try first_member(supplier, "quotes")?.as_object() {
+      _ = quote.value.decode_strict<Quote>() catch _ { return quote.name }
+      if not parts.add(quote.name) { return quote.name }
+    }
+  }
+
+  none
+}
+
+// If a name is repeated, `Node.at` finds the last, which the reading never reached.
+fn first_member(object: json.Node, name: Str) -> json.Node? {
+  for member in try object.as_object() {
+    if member.name == name { return member.value }
+  }
+
+  none
 }
