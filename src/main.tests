@@ -125,3 +125,88 @@ test "damaged input is either refused or planned" (position: u16, new_byte: u8?)
   tender = tenders.from_json(input) catch _ { return }
   expect reports.text(tender, plans.make(tender, 500)).contains("Totals")
 }
+
+// Runs the command, and checks its exit code and that it prints these lines, apart from their
+// spacing. The last of them has to end the report.
+fn expect_report(input: Str, exit_code: u8, lines: [Str]) {
+  outcome = run_command("- --steps 50000", input: input)
+  printed = outcome.stdout.lines().map(line => line.words().list().join(" "))
+  for line in lines { expect printed.has(line) }
+  expect outcome.exit_code == exit_code
+  expect outcome.stdout.ends_with("{lines[lines.size - 1]}\n")
+}
+
+const last_without_warning = "This is the best found in 50,000 steps. A better award may exist."
+const warning = "A policy shown at 0.00 may still have a cost: no saving was found without it."
+
+fn motors_and_frames(coles_quote: Str, other_parts: Str = "") -> Text {
+  `{"parts": [{"name": "Motor", "need": 10}, {"name": "Frame", "need": 10}`
+    + other_parts
+    + `],`
+    + `"suppliers": [`
+    + `{"name": "Acme", "share_cap": 30, "quotes": {"Motor": {"price": 100, "capacity": 10}}},`
+    + `{"name": "Bell", "quotes": {"Motor": {"price": 110, "capacity": 10},`
+    + `"Frame": {"price": 100, "capacity": 10}}},`
+    + `{"name": "Cole", "quotes": {`
+    + coles_quote
+    + `}}]}`
+}
+
+test "a low quote that can't be bought from doesn't defeat a cap" with scenarios {
+  quote = each(
+    `"Motor": {"price": 1, "capacity": 0}`,
+    `"Motor": {"price": 1, "capacity": 9, "pack_size": 10}`,
+    `"Motor": {"price": 1, "capacity": 9, "pack_size": 5, "minimum_units": 6}`,
+  )
+  with_tool(() => expect_report(motors_and_frames(quote), 0, [
+    "Motor 6 x 1 6 100.0000 600.00 0.00",
+    "Motor 4 x 1 4 110.0000 440.00 0.00",
+    "Frame 10 x 1 10 100.0000 1,000.00 0.00",
+    "Acme 600.00 30.00% 30%",
+    "Bell 1,440.00 70.00%",
+    "Total 2,040.00",
+    "Share cap on Acme 40.00",
+    last_without_warning,
+  ]))
+}
+
+test "nor does a low quote for a single unit" with scenarios {
+  with_tool(() => expect_report(motors_and_frames(`"Motor": {"price": 1, "capacity": 1}`), 0, [
+    "Motor 6 x 1 6 100.0000 600.00 0.00",
+    "Motor 3 x 1 3 110.0000 330.00 0.00",
+    "Motor 1 x 1 1 1.0000 1.00 0.00",
+    "Total 1,931.00",
+    "Share cap on Acme 30.00",
+    last_without_warning,
+  ]))
+}
+
+test "a low quote sets a part's value once it offers half of the need" with scenarios {
+  with_tool(() => {
+    expect_report(motors_and_frames(`"Motor": {"price": 50, "capacity": 4}`), 0, [
+      "Motor 4 x 1 4 50.0000 200.00 0.00",
+      "Acme 600.00 30.00% 30%",
+      "Total 1,800.00",
+      "Share cap on Acme 0.00",
+      warning,
+    ])
+    expect_report(motors_and_frames(`"Motor": {"price": 50, "capacity": 5}`), 0, [
+      "Motor 5 x 1 5 50.0000 250.00 0.00",
+      "Acme 500.00 16.67% 30%",
+      "Total 1,750.00",
+      "Share cap on Acme 0.00",
+      warning,
+    ])
+  })
+}
+
+test "a dear part that nobody can deliver doesn't loosen a cap" with scenarios {
+  input =
+    motors_and_frames(`"Pump": {"price": 1000, "capacity": 0}`, `, {"name": "Pump", "need": 10}`)
+  with_tool(() => expect_report(input, 1, [
+    "Motor 6 x 1 6 100.0000 600.00 0.00",
+    "Total 2,040.00",
+    "Pump: the need is uncovered by 10 units",
+    last_without_warning,
+  ]))
+}
