@@ -3,6 +3,7 @@ import json { Json }
 import unicode
 import ./amounts { Percent, Units }
 import ./bids { Quote, Supplier }
+import ./values { Supply, can_be_bought, is_value }
 
 pub data Part {
   name: Text,
@@ -117,15 +118,28 @@ fn Tender.worth(self) -> i128 {
 // hundredths of a cent. It's 0 if nobody quotes for the part.
 pub fn Tender.unit_value(self, part: Part) -> Int {
   claim never panics
-  claim result == 0 or any supplier in @suppliers {
-    supplier.quotes.get(part.name) is some(quote) and quote.price.units == result
-  }
-
-  claim every supplier in @suppliers {
-    if supplier.quotes.get(part.name) is some(quote) { 0 < result <= quote.price.units }
-  }
+  claim is_value(result, part.need, @supplies(part))
 
   @suppliers.filter_map(supplier => supplier.quotes.get(part.name)?.price.units).min() else 0
+}
+
+fn Tender.supplies(self, part: Part) -> List<Supply> {
+  @suppliers.map(supplier => values.supply(supplier, part.name))
+}
+
+spec fn usable_quote(supplier: Supplier, part: Part) -> Quote? {
+  quote = try supplier.quotes.get(part.name)
+  if can_be_bought(quote) { quote } else { none }
+}
+
+// No quote that can't be bought from changes a value, whether it's added, dropped or repriced.
+pub proof fn unusable_quotes_change_no_value(a: Tender, b: Tender, part: Part) {
+  require a.suppliers.size == b.suppliers.size
+  require every s, supplier in a.suppliers {
+    usable_quote(supplier, part) == usable_quote(b.suppliers[s], part)
+  }
+
+  claim a.unit_value(part) == b.unit_value(part)
 }
 
 // What `units[p]` of each part count for together.
@@ -241,6 +255,14 @@ pub spec fn lifts_only(policies: [Policy], tender: Tender, relaxed: Tender) -> B
           }
       }
     }
+}
+
+pub proof fn lifting_changes_no_value(policies: [Policy], tender: Tender, relaxed: Tender) {
+  require lifts_only(policies, tender, relaxed)
+
+  claim every p, part in tender.parts {
+    relaxed.unit_value(relaxed.parts[p]) == tender.unit_value(part)
+  }
 }
 
 // The same tender, with these of its policies lifted.

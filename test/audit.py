@@ -85,11 +85,24 @@ def order_table(supplier, parts, bought):
     return rows + [["Total with freight", fixed(total)]], total
 
 
+def unit_value(tender, part):
+    """The list price of the middle unit, among the cheapest that are on offer for the need."""
+    quotes = [supplier["quotes"].get(part["name"]) for supplier in tender["suppliers"]]
+    offers = sorted((quote["price"], units) for quote in filter(None, quotes)
+                    if (units := quote["capacity"] - quote["capacity"] % quote.get("pack_size", 1))
+                    and units >= quote.get("minimum_units", 0))
+    left = Fraction(min(part["need"], sum(units for _, units in offers)), 2)
+    for price, units in offers:
+        left -= units
+        if left <= 0:
+            return price
+    return 0
+
+
 def totals_table(tender, orders, totals):
     """Also checks each supplier's own cap."""
     parts, suppliers = tender["parts"], tender["suppliers"]
-    value = {part["name"]: min((supplier["quotes"][part["name"]]["price"] for supplier in suppliers
-                                if part["name"] in supplier["quotes"]), default=0) for part in parts}
+    value = {part["name"]: unit_value(tender, part) for part in parts}
     all_needs = sum(part["need"] * value[part["name"]] for part in parts)
     rows = [["Supplier", "Cost", "Share of needs", "Cap"]]
     for supplier, bought, total in zip(suppliers, orders, totals):
@@ -233,6 +246,18 @@ def factory(seed, part_count):
         for s in range(6)]}
 
 
+def with_decoys(seed):
+    """Many quotes are far too cheap or too dear, and offer little or nothing."""
+    rng, tender = random.Random(seed), factory(seed, 12)
+    for supplier in tender["suppliers"]:
+        for part in rng.sample(tender["parts"], 7):
+            supplier["quotes"][part["name"]] = {
+                "price": rng.choice([0.0001, 0.01, 0.01, 900]),
+                "capacity": rng.choice([0, 1, 9, part["need"] // 2, (part["need"] + 1) // 2]),
+                "pack_size": rng.choice([1, 1, 5, 10]), "minimum_units": rng.choice([0, 5, 6])}
+    return tender
+
+
 def extremes():
     """The largest quantities beside the largest prices, close to the limit on their worth."""
     most = 10 ** 12
@@ -279,6 +304,7 @@ if __name__ == "__main__":
     audit(factory(1, 500), 10_000_000)
     for seed in range(20):
         audit(factory(seed, 12), 10 ** (seed % 6))
+        audit(with_decoys(seed), 10_000)
     for seed, share in enumerate([0, 0.01, 12.5, 35, 50, 100] * 3):
         tender = {**factory(seed, 12), "second_source_share": share}
         tender["parts"][0].update(need=0, critical=True)
