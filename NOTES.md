@@ -7,7 +7,9 @@ There are none.
 1. Every quantity that I order is a whole number of packs, within the supplier's capacity.
 2. No order is below the supplier's minimum.
 3. A discount or a price break counts only when my order really reaches its threshold.
-4. No supplier gets more than its share cap, of one part or of the whole.
+4. No supplier gets more than its share cap, of one part or of the whole. For the whole, each part is
+   valued as README.md says. A quote that I can't buy from changes no value, whatever its price, and
+   nor does lifting a policy.
 5. I'm told of every need that's uncovered, every contract that isn't honored, and every critical
    part that has no second source.
 6. What a policy is said to add is the difference from an award that I could really place without it.
@@ -39,4 +41,4 @@ There are none.
   case. A quote has to spell its part's name exactly.
 - A critical part with a need of zero needs no source.
 - To keep sums exact, a quantity or a charge is at most a trillion, a price a billion, and all the
-  needs and capacities together are worth at most 100 trillion.
+  needs and capacities together are worth at most 100 trillion. There, a need counts at its part's value.

@@ -15,9 +15,9 @@ The example has six suppliers. Its report ends like this:
     What each policy adds to the cost
       Policy                            Adds about
       Share cap on Ashby                    576.67
-      Contract with Dalton for Housing      960.70
+      Contract with Dalton for Housing    1,108.10
       Share cap on Eastgate                   0.00
-      Second source for Bearing               0.00
+      Second source for Bearing              88.75
       Share cap for Shaft seal              468.05
       Second source for Motor                 0.00
       All of these together               3,811.95
@@ -44,7 +44,7 @@ required, and an unknown field is refused. A refusal for a mistake inside a quot
 | | freight | A charge that's paid once, if it gets any order |
 | | minimum_order | The least that its goods may cost, if it gets any order |
 | | discounts | A list of `{"from", "percent"}`. Once its goods cost `from`, that's taken off them all |
-| | share_cap | The most that it may supply of all the needs, each valued at its lowest list price |
+| | share_cap | The most that it may supply of all the needs, each at its part's value, as below |
 | a quote | **price**, **capacity** | A price has up to four decimal places |
 | | pack_size, freight_per_pack | The pack size is 1 by default |
 | | minimum_units | The least that may be ordered, if any is |
@@ -53,6 +53,20 @@ required, and an unknown field is refused. A refusal for a mistake inside a quot
 
 "Goods" means their cost after price breaks, and before the discount and freight. [NOTES.md](NOTES.md)
 says what gives way when policies conflict.
+
+### A part's value
+A supplier's cap, and "Share of needs" in the report, add up different parts by their values:
+- A quote offers its capacity, rounded down to whole packs. It's ignored if that's zero, or below its
+  own minimum units.
+- The quotes are taken from the lowest list price up, adding what they offer. The part's value is the
+  list price of the first at which the sum is at least half of the need. If all of them together offer
+  less than the need, half of what they offer is used in its place.
+- A part with no such quote has a value of zero.
+
+Nothing else affects a value, so lifting a policy never changes one. The rule has two limits. **The
+share isn't one of money spent**, so a supplier may get more of your spending than its cap. And a quote
+still counts if only a cap or its supplier's minimum order keeps it out, so a low quote of that kind
+for half of the need does lower the part's value.
 
 ## How far to trust the figures
 The search doesn't promise the cheapest award, or that a gap can't be closed. If one surprises you,
@@ -108,9 +122,11 @@ The search's moves aren't proved to be lawful. These rules are **checked on ever
 program stops if one is broken. It's proved that the check passes just the awards that meet them:
 - Every quantity is a whole number of packs, within the quote's capacity.
 - No order is below a quote's or a supplier's minimum.
-- No supplier exceeds a part's share cap, or its own, with each part at its lowest list price.
+- No supplier exceeds a part's share cap, or its own, with each part at its value.
 
 These are **proved** of every plan:
+- Each part's value follows the rule above. A quote that the rule ignores changes no value, whatever
+  its price, and nor does lifting a policy.
 - A price break or a discount is applied only if its threshold is reached, and then the best one is.
 - Each order's goods, discount, freight and total are right to the cent, and so is the award's cost.
   No order's total is negative, and a supplier that gets nothing charges nothing.

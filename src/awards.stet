@@ -99,7 +99,8 @@ pub spec fn may_order(tender: Tender, s: Int, units: [Int]) -> Bool {
   keeps_caps(tender, s, units) and would_take(tender.suppliers[s], tender.parts, units)
 }
 
-fn check_order(tender: Tender, s: Size, units: [Int]) -> Order {
+fn check_order(tender: Tender, s: Size, units: [Int], all_needs: Int) -> Order {
+  proved require all_needs == value_of_units(tender, needs_of(tender))
   claim succeeds == may_order(tender, s, units)
   claim if succeeds { follows_bid(result, tender.suppliers[s], tender.parts) }
   claim if succeeds { keeps_caps(tender, s, units_in(result)) }
@@ -118,7 +119,7 @@ fn check_order(tender: Tender, s: Size, units: [Int]) -> Order {
     }
   }
 
-  if exceeds(supplier.share_cap, value_of(tender, order), tender.value_of_needs()) {
+  if exceeds(supplier.share_cap, value_of(tender, order), all_needs) {
     fail Breach.over_supplier_cap(supplier.name)
   }
 
@@ -157,8 +158,9 @@ pub fn check(tender: Tender, units: Quantities) -> Award {
     }
   }
 
+  all_needs = tender.value_of_needs()
   var checked = List<Order>()
-  for s in 0..tender.suppliers.size { checked.push(check_order(tender, s, units[s])) }
+  for s in 0..tender.suppliers.size { checked.push(check_order(tender, s, units[s], all_needs)) }
   var parts = List<Coverage>()
   for p in 0..tender.parts.size { parts.push(coverage.of_part(tender, checked, p)) }
   Award { orders: checked, coverage: parts }

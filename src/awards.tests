@@ -32,7 +32,7 @@ test "a part's cap may be reached but not passed" {
   expect check(capped(bolt_cap: 60.05), [[601, 100], [399, 0]]) fails :over_part_cap("Acme", "bolt")
 }
 
-test "a supplier's cap adds up its parts, each at its lowest list price" {
+test "a supplier's cap adds up its parts, each at the part's value" {
   expect check(capped(bell_cap: 25), [[700, 80], [300, 20]]).cost() == 2507
   expect check(capped(bell_cap: 25), [[699, 80], [301, 20]]) fails :over_supplier_cap("Bell")
 }

@@ -7,6 +7,7 @@ import ./awards { Gaps, Quantities, Rank }
 import ./bids { Quote, Supplier }
 import ./coverage { promised_units, source_units, sources_wanted }
 import ./tenders { Tender }
+import ./values
 
 // A quote that can be used, with how much of it the draft orders.
 pub data Offer {
@@ -35,6 +36,7 @@ pub fn Offer.at_most(self, units: Int) -> Int {
 pub data Need {
   units: Int,
   unit_value: Int,
+  lowest_price: Int = Int.max_value(),  // It's of the quotes that can be bought from.
   source_units: Int,
   sources_wanted: Int,
   offers: List<Size> = [],
@@ -106,7 +108,9 @@ pub fn Draft.new(tender: Tender) -> Draft {
       quote = supplier.quotes.get(part.name) else continue
       promised = promised_units(supplier, part)
       gaps.owed += promised
+      if values.supply(supplier, part.name).units == 0 { continue }
 
+      need.lowest_price = min(need.lowest_price, quote.price.units)
       var most: Int = min(quote.capacity, accounts[s].max_value / need.unit_value)
       if part.share_cap is some(cap) { most = min(most, share_rounded_down(part.need, cap)) }
       most -= most % quote.pack_size

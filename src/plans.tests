@@ -72,6 +72,12 @@ test "however small the budget, it's kept and the comparisons make sense" (seed:
   }
 }
 
+test "a contract for a part that nobody can deliver is still said to be short" {
+  quote = Quote { price: 1, capacity: 0, promised_share: 20 }
+  tender = Tender.new([Part { name: "seal", need: 100 }], [bidder("Acme", quote)])
+  expect make(tender, 1000).award.gaps() == Gaps { owed: 20, uncovered: 100 }
+}
+
 test "a tender with no parts, or no suppliers, gets an empty award" {
   expect make(Tender.new([], [])).award.is_complete()
   unwanted = Tender.new([Part { name: "seal", need: 5, is_critical: true }], [])

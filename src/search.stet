@@ -225,7 +225,7 @@ fn Search.steered_cost(self) -> F64 {
 }
 
 // Never widens the gaps, but may accept a rise in cost. At first a typical rise is `heat` times the
-// value of the part that's moved, and that falls to nothing by the end.
+// moved part's need at its lowest price, and that falls to nothing by the end.
 fn Search.anneal(edit self, steps: Int, heat: F64) {
   claim splits_tried() <= old @mover.steps_left - @mover.steps_left
   claim @mover.steps_left <= max(0, old @mover.steps_left - steps)
@@ -242,7 +242,7 @@ fn Search.anneal(edit self, steps: Int, heat: F64) {
 
     need = @draft.needs[@draft.offers[at].part]
     time_left = F64(@mover.steps_left - end) / F64(steps)
-    temperature = heat * time_left * time_left * F64(need.units * need.unit_value) / 100.0
+    temperature = heat * time_left * time_left * F64(need.units * need.lowest_price) / 100.0
     new_cost = @steered_cost()
     rise = new_cost - cost
     if @draft.gaps < gaps or rise <= 0.0 or rise < -temperature * @mover.rng.float().ln() {

@@ -114,13 +114,13 @@ fn Tender.worth(self) -> i128 {
   worth
 }
 
-// What one unit counts for in a supplier's share of all the needs: the part's lowest list price, in
-// hundredths of a cent. It's 0 if nobody quotes for the part.
+// What one unit counts for in a supplier's share of all the needs, in hundredths of a cent. It's 0
+// if no quote for the part can be bought from.
 pub fn Tender.unit_value(self, part: Part) -> Int {
   claim never panics
   claim is_value(result, part.need, @supplies(part))
 
-  @suppliers.filter_map(supplier => supplier.quotes.get(part.name)?.price.units).min() else 0
+  values.unit_value(part.need, @supplies(part))
 }
 
 fn Tender.supplies(self, part: Part) -> List<Supply> {

@@ -1,3 +1,4 @@
+import ./amounts { UnitMoney }
 import ./samples
 
 const bolts = `{"name": "bolt", "need": 100}`
@@ -15,17 +16,21 @@ test "a quote needs only a price and a capacity" {
   expect tender.source_share == 10
 }
 
-test "a part is valued at its lowest list price, or at nothing if nobody quotes for it" {
-  tender = from_json(`
-    {"parts": [{"name": "bolt", "need": 100}, {"name": "nut", "need": 7}],
-     "suppliers": [
-      {"name": "Acme", "quotes": {"bolt": {"price": 3, "capacity": 1}}},
-      {"name": "Bell", "quotes": {"bolt": {"price": 2, "capacity": 1}}},
-      {"name": "Cole", "quotes": {}}
-    ]}
-    `)
-  expect tender.parts.map(part => tender.unit_value(part)) == [20_000, 0]
-  expect tender.value_of_needs() == 2_000_000
+test "a part is valued where its quotes reach half of the need, or half of what they offer" {
+  (need, value) = each((0, 2), (8, 2), (9, 3), (14, 3), (15, 5), (1000, 5))
+  tender = from_json(
+    `{"parts": [{"name": "bolt", "need": ` + "{need}" + `}, {"name": "nut", "need": 7}],` + `
+      "suppliers": [
+        {"name": "Acme", "quotes": {"bolt": {"price": 3, "capacity": 3, "minimum_units": 3}}},
+        {"name": "Bell", "quotes": {"bolt": {"price": 2, "capacity": 7, "pack_size": 4}}},
+        {"name": "Cole", "quotes": {"bolt": {"price": 9, "capacity": 1}}},
+        {"name": "Dale", "quotes": {"bolt": {"price": 5, "capacity": 8}}},
+        {"name": "Eden", "quotes": {"bolt": {"price": 1, "capacity": 0}}}
+      ]}
+      `
+  )
+  expect tender.parts.map(part => tender.unit_value(part)) == [value * 10_000, 0]
+  expect tender.value_of_needs() == need * value * 10_000
 }
 
 test "names have to be distinct, and quotes have to be for listed parts" {
@@ -78,6 +83,16 @@ test "a tender whose sums could overflow is refused" {
   expect with_quotes(
     `"bolt": {"price": 1, "capacity": 1000, "freight_per_pack": 1000000000000}`
   ) fails :too_large
+}
+
+test "a need counts toward that limit at its part's value, and not at a token quote's price" {
+  bidders = [("Acme", 1, 1), ("Bell", 1_000_000_000, 2)].map(((name, price, capacity)) => Supplier {
+    name,
+    quotes: Map.of_pairs([("bolt", Quote { price: UnitMoney(price), capacity })]),
+  })
+
+  expect Tender.new([Part { name: "bolt", need: 99_997 }], bidders).value_of_needs() > 0
+  expect Tender.new([Part { name: "bolt", need: 99_998 }], bidders) fails :too_large
 }
 
 test "lifting a policy leaves the others as they were" (seed: u64) {

@@ -39,3 +39,21 @@ pub spec fn is_value(value: Int, need: Int, supplies: [Supply]) -> Bool {
     and 2 * offered_below(supplies, value + 1) >= wanted
     and (cheaper == 0 or 2 * cheaper < wanted)
 }
+
+pub fn unit_value(need: Units, supplies: [Supply]) -> Int {
+  claim never panics
+  claim is_value(result, need, supplies)
+
+  cheapest_first = supplies.sorted_by(it => it.price)
+  wanted = min(i128(need), supplies.sum(it => i128(it.units)))
+  var offered: i128 = 0
+  for at, next in cheapest_first {
+    invariant offered == cheapest_first[..at].sum(it => Int(it.units))
+    invariant offered == 0 or 2 * offered < wanted
+
+    offered += next.units
+    if offered > 0 and 2 * offered >= wanted { return next.price }
+  }
+
+  0
+}

@@ -10,17 +10,17 @@ import math
 from collections import namedtuple
 from fractions import Fraction
 
-from audit import factory, lacks, last_reached
+from audit import factory, lacks, last_reached, unit_value
 from policy_costs import DEFAULT_STEPS, audit_all, lifted
 
 # The sums for one line, or for a whole order. `value` is what counts toward a supplier's cap.
 Sums = namedtuple("Sums", "units goods freight value")
 
 
-def line_sums(quote, units, unit_value):
+def line_sums(quote, units, value):
     price = last_reached(quote["breaks"], units, "price", quote["price"])
     return Sums(units, Fraction(math.floor(units * price * 100 + Fraction(1, 2)), 100),
-                units // quote["pack_size"] * quote["freight_per_pack"], units * unit_value)
+                units // quote["pack_size"] * quote["freight_per_pack"], units * value)
 
 
 def bill(supplier, order, all_needs):
@@ -62,8 +62,7 @@ def understated(tender, award):
     """Yields each policy that's said to cost too little, with its figure and a plain saving."""
     tender = json.loads(json.dumps(tender), parse_float=Fraction)
     parts, suppliers = {part["name"]: part for part in tender["parts"]}, tender["suppliers"]
-    values = {name: min((supplier["quotes"][name]["price"] for supplier in suppliers
-                         if name in supplier["quotes"]), default=0) for name in parts}
+    values = {name: unit_value(tender, part) for name, part in parts.items()}
     all_needs = sum(part["need"] * values[name] for name, part in parts.items())
 
     def sums(s, name, units):
