@@ -1,4 +1,6 @@
+import ./bids { PriceBreak, Quote, Supplier }
 import ./samples { best_rank, small_tender }
+import ./tenders { Part }
 
 test "finds the best award of a small tender" {
   (parts, suppliers) = each((1, 4), (2, 3), (3, 2))
@@ -26,4 +28,25 @@ test "a search never loses ground from its start" (seed: u64, steps: u8) {
   start = find(tender, [], 300, 1).award
   too_much = List.filled(4, List.filled(4, 100))
   expect find(tender, [too_much, start.quantities()], steps, 2).award.rank() <= start.rank()
+}
+
+fn bidder(name: Str, quote: Quote) -> Supplier {
+  Supplier { name, quotes: Map.of_pairs([("seal", quote)]) }
+}
+
+// Bell's contract has been lifted. The 5 spare seals are what gets Acme's line to its break.
+test "a line is handed to a cheaper supplier without spoiling another line's price break" {
+  breaks: List<PriceBreak> = [PriceBreak { from: 50, price: 1 }]
+  tender = Tender.new(
+    [Part { name: "seal", need: 95 }],
+    [
+      bidder("Acme", Quote { price: 2, capacity: 50, breaks }),
+      bidder("Bell", Quote { price: 1.5, capacity: 50, pack_size: 50 }),
+      bidder("Cole", Quote { price: 1.4, capacity: 50, pack_size: 50 }),
+    ],
+  )
+
+  start: Quantities = [[50], [50], [0]]
+  found = adjust(tender, [:contract(1, 0)], start, start, 2000, 0)
+  expect found.award.quantities() == [[50], [0], [50]]
 }
