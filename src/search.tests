@@ -1,3 +1,5 @@
+import random
+import ./amounts { UnitMoney }
 import ./bids { PriceBreak, Quote, Supplier }
 import ./samples { best_rank, small_tender }
 import ./tenders { Part }
@@ -49,4 +51,28 @@ test "a line is handed to a cheaper supplier without spoiling another line's pri
   start: Quantities = [[50], [50], [0]]
   found = adjust(tender, [:contract(1, 0)], start, start, 2000, 0)
   expect found.award.quantities() == [[50], [0], [50]]
+}
+
+// Each line of the start just reaches its price break, and together they have some surplus.
+test "a last search saves at least as much as handing any one line to an idle supplier" (
+  seed: u64,
+) {
+  var rng = random.new(seed), suppliers = List<Supplier>(), start: Quantities = []
+  for s in 0..4 {
+    from = rng.between(20, 30)
+    tier = PriceBreak { from, price: UnitMoney.units(rng.between(10_000, 15_000)) }
+    suppliers.push(bidder("{s}", Quote { price: 2, capacity: 40, breaks: [tier] }))
+    start.push([if s == 0 { 0 } else { from }])
+  }
+
+  need = start.sum(row => row[0]) - rng.between(0, 9)
+  tender = Tender.new([Part { name: "seal", need }], suppliers)
+  found = adjust(tender, [:second_source(0)], start, start, 5000, seed).award
+  for giver in 1..4 {
+    for units in 0..=40 {
+      var moved = copy start
+      (moved[giver][0], moved[0][0]) = (0, units)
+      expect found.rank() <= awards.check(tender, moved).rank()
+    }
+  }
 }
