@@ -8,6 +8,7 @@ import ./drafts { Draft, Offer }
 pub type Mover {
   pub rng: Rng,
   pub readonly steps_left: Size,  // A step tries one new split of one part among its suppliers.
+  pub spares_breaks: Bool = false,  // If true, surplus stays where trimming it would cost more.
   goals: List<Money> = [],  // For each supplier, the discount threshold that this move defends.
   others: List<Size> = [],  // Scratch space for `split_again`.
 }
@@ -55,7 +56,7 @@ pub fn Mover.propose(edit self, edit draft: Draft, at: Size) {
   }
 
   @split_again(edit draft, at, units)
-  if @one_in(2) { trim(edit draft, at) }
+  if @one_in(2) { trim(edit draft, at, @spares_breaks) }
   @repair(edit draft)
 }
 
@@ -130,7 +131,7 @@ fn Mover.split_again(edit self, edit draft: Draft, at: Size, units: Int) {
     draft.set(other, if is_careful { units_without_repair(draft, other, wanted) } else { wanted })
   }
 
-  for other in reverse @others { trim(edit draft, other) }
+  for other in reverse @others { trim(edit draft, other, @spares_breaks) }
 }
 
 // How far toward `wanted` an offer can rise with its supplier's totals in bounds.
@@ -143,7 +144,7 @@ fn units_without_repair(draft: Draft, at: Size, wanted: Int) -> Int {
 }
 
 // Takes as much of the part's surplus off this offer as its contract and a second source allow.
-fn trim(edit draft: Draft, at: Size) {
+fn trim(edit draft: Draft, at: Size, spares_breaks: Bool) {
   offer = draft.offers[at]
   need = draft.needs[offer.part]
   if offer.units == 0 or need.shortage() >= 0 { return }
@@ -153,7 +154,9 @@ fn trim(edit draft: Draft, at: Size) {
     kept = max(kept, need.source_units)
   }
 
-  draft.set(at, min(offer.units, offer.at_least(kept)))
+  units = min(offer.units, offer.at_least(kept))
+  if spares_breaks and offer.quote.goods(units) > offer.goods { return }
+  draft.set(at, units)
 }
 
 fn Mover.repair(edit self, edit draft: Draft) {

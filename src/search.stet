@@ -82,6 +82,7 @@ pub fn adjust(
 
   var search = Search.new(tender, steps, seed)
   search.focus_on(lifted)
+  search.mover.spares_breaks = true  // A descent can't lose a price break and win it back later.
   units = search.descend(start, rival)
   search.finish(tender, units)
 }
