@@ -210,3 +210,46 @@ test "a dear part that nobody can deliver doesn't loosen a cap" with scenarios {
     last_without_warning,
   ]))
 }
+
+// Each bid is a cap, and the prices of a gear and a pump.
+fn gears_and_pumps(need: Int, bids: [(Int, Str, Str)]) -> Text {
+  var suppliers = List<Text>()
+  for s, (cap, gear, pump) in bids {
+    suppliers.push("""
+      \{"name": "{s}", "share_cap": {cap}, "quotes": \{
+        "Gear": \{"price": {gear}, "capacity": {need}},
+        "Pump": \{"price": {pump}, "capacity": {need}}}}
+      """)
+  }
+
+  """
+    \{"parts": [\{"name": "Gear", "need": {need}}, \{"name": "Pump", "need": {need}}],
+     "suppliers": [{suppliers.join(", ")}]}
+    """
+}
+
+test "caps that add up to 100% leave no need uncovered" with scenarios {
+  five = gears_and_pumps(100, [
+    (20, "7.13", "42.40"),
+    (20, "7.63", "42.90"),
+    (20, "8.13", "43.40"),
+    (20, "8.63", "43.90"),
+    (20, "9.13", "41.90"),
+  ])
+  four = gears_and_pumps(1000, [
+    (40, "7.13", "42.40"),
+    (30, "7.63", "42.90"),
+    (20, "8.13", "43.40"),
+    (10, "8.63", "41.90"),
+  ])
+
+  with_tool(() => {
+    for (input, most) in [(five, 5103.0), (four, 50_330.0)] {
+      outcome = run_command("- --steps 50000", input: input)
+      expect outcome.exit_code == 0 and outcome.stdout.contains("Every need is covered")
+      totals = outcome.stdout.cut_text("Totals").1 else panic("a report has totals")
+      total = totals.cut_text("Total ").1?.words().first()?.replace(",", "").to_float()
+      expect total is some(cost) and cost <= most
+    }
+  })
+}
