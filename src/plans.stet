@@ -1,7 +1,7 @@
 // The library's entry point: finds an award for a tender, and what each policy adds to its cost.
 import ./amounts { Money }
 import ./awards {
-  Award, Gaps, Quantities, is_lawful, serves_every_part, states_every_gap, total_bill,
+  Award, Gaps, Quantities, is_lawful, may_order, serves_every_part, states_every_gap, total_bill,
 }
 import ./moves { splits_tried }
 import ./search
@@ -59,6 +59,13 @@ pub fn make(tender: Tender, steps: Size = default_steps, seed: u64 = 0) -> Plan 
   claim result.award.is_complete() == serves_every_part(tender, result.award)
   claim every comparison in result.comparisons { is_backed(comparison, tender, result.award) }
 
+  // Whatever the budget, the award is no worse than a split by caps that could be placed.
+  claim every units: Quantities {
+    if is_split_by_caps(tender, units) and (every s, row in units { may_order(tender, s, row) }) {
+      result.award.rank() <= awards.check(tender, units).rank()
+    }
+  }
+
   claim splits_tried() <= result.steps_used <= steps
   claim terminates
 
@@ -93,6 +100,18 @@ pub fn make(tender: Tender, steps: Size = default_steps, seed: u64 = 0) -> Plan 
   }
 
   Plan { award, comparisons, steps_used: steps - budget.left }
+}
+
+// Says that the caps add up to 100%, and that each supplier gets exactly its cap's share of every
+// need. One that has no cap gets nothing.
+pub spec fn is_split_by_caps(tender: Tender, units: Quantities) -> Bool {
+  tender.suppliers.sum(supplier => supplier.share_cap?.units else 0) == 10_000
+    and units.size == tender.suppliers.size
+    and every s, supplier in tender.suppliers {
+      units[s].size == tender.parts.size and every p, part in tender.parts {
+        units[s][p] * 10_000 == part.need * (supplier.share_cap?.units else 0)
+      }
+    }
 }
 
 // A trial may stumble on a saving that has nothing to do with its policy, which would then be

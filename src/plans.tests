@@ -1,4 +1,5 @@
-import ./amounts { UnitMoney }
+import random
+import ./amounts { Points, UnitMoney }
 import ./bids { Quote, Supplier }
 import ./samples { best_rank, small_tender }
 import ./tenders { Part }
@@ -76,6 +77,51 @@ test "a contract for a part that nobody can deliver is still said to be short" {
   quote = Quote { price: 1, capacity: 0, promised_share: 20 }
   tender = Tender.new([Part { name: "seal", need: 100 }], [bidder("Acme", quote)])
   expect make(tender, 1000).award.gaps() == Gaps { owed: 20, uncovered: 100 }
+}
+
+// The split by caps is lawful unless a need, a pack size or a minimum order gets in its way.
+test "caps that add up to 100% never give a worse award than the split by caps" (
+  seed: u64,
+  steps: u8,
+) {
+  var rng = random.new(seed), parts = List<Part>(), suppliers = List<Supplier>()
+  for p in 0..rng.between(1, 3) {
+    need = 200 * rng.between(0, 5) + Int(rng.chance(0.1))
+    parts.push(Part { name: "{p}", need, is_critical: rng.chance(0.3) })
+  }
+
+  // These count in half percents. A supplier whose share is nothing may have no cap.
+  cuts = (List.filled_by(4, _ => rng.between(0, 25) * 7) + [0, 200]).sorted()
+  shares = List.filled_by(5, s => cuts[s + 1] - cuts[s])
+  for s, share in shares {
+    var supplier = Supplier { name: "{s}", quotes: Map(), freight: Money(rng.below(50)) }
+    if share > 0 or rng.chance(0.5) { supplier.share_cap = Points.units(50 * share) }
+    if rng.chance(0.1) { supplier.minimum_order = 1000 }
+    for part in parts {
+      supplier.quotes[part.name] = Quote {
+        price: UnitMoney.units(rng.between(10_000, 500_000)),
+        capacity: 1000,
+        pack_size: 1 + Int(rng.chance(0.05)),
+        promised_share: if rng.chance(0.05) { 20 } else { 0 },
+      }
+    }
+
+    suppliers.push(supplier)
+  }
+
+  tender = Tender.new(parts, suppliers)
+  plan = make(tender, Int(steps) * 20, seed)
+  if parts.any(part => part.need % 200 != 0) { return }
+
+  units = shares.map(share => parts.map(part => part.need / 200 * share))
+  split = awards.check(tender, units) catch _ { return }
+  expect plan.award.rank() <= split.rank()
+
+  // The same goes for the award that a policy's cost is measured against.
+  for comparison in plan.comparisons {
+    relaxed = tender.without(comparison.lifted)
+    expect comparison.alternative.rank() <= awards.check(relaxed, units).rank()
+  }
 }
 
 test "a tender with no parts, or no suppliers, gets an empty award" {
