@@ -14,6 +14,8 @@ There are none.
    part that has no second source.
 6. What a policy is said to add is the difference from an award that I could really place without it.
 7. The search stays within my step budget, and the same input gives me the same answer.
+8. If the suppliers' caps add up to exactly 100%, and I could place the award that gives each of them
+   exactly its cap's share of every need, then my award is no worse than that one.
 
 ## Other rules
 - Shares are of the need, and not of the money spent. A part's cap and a contract are percentages of
@@ -25,7 +27,8 @@ There are none.
 - An award may also buy surplus if a pack size, a minimum or another policy calls for it, or if reaching
   a price break or a discount lowers the total. The surplus counts as worth nothing.
 - A second source has at least 10% of the part's need, unless the buyer sets another share.
-- The search only tries to cover a need, and states what it leaves.
+- Beyond rule 8, the search only tries to cover a need, and states what it leaves.
+- If lifting a policy would allow the split in rule 8, that split counts in working out the policy's cost.
 - If any row of the policies' table shows 0.00 with no note on gaps, the report's last line warns that
   the policy may still have a cost. Otherwise there's no such line.
 - Shortfalls are compared in units, whatever the part. When a supplier's cap can't stretch to

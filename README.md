@@ -70,9 +70,15 @@ for half of the need does lower the part's value.
 
 ## How far to trust the figures
 The search doesn't promise the cheapest award, or that a gap can't be closed. If one surprises you,
-try more steps or another seed. Suppliers' caps that add up to exactly 100% leave no slack, and the
-search may then leave a pack uncovered that could be bought. A step tries one new split of one part,
-and the budget covers the policies' searches too.
+try more steps or another seed. A step tries one new split of one part, and the budget covers the
+policies' searches too.
+
+Suppliers' caps that add up to exactly 100% leave no slack. So the award is also compared with the
+*split by caps*, which gives each capped supplier exactly its cap's share of every need, and the better
+one is kept. That helps only if you could place that split: every share has to be a whole number of
+packs, within the capacities, the minimums and the parts' caps. **In other tight tenders, the search may
+still leave a pack uncovered that could be bought**, as when a share isn't whole or the caps add up to
+just over 100%.
 
 A policy's cost is the difference from the best award that was found with only that policy lifted. So
 the costs needn't add up, and each is an estimate. On made-up tenders of 30 and 200 parts, changing
@@ -135,6 +141,8 @@ These are **proved** of every plan:
 - The award counts as complete just when its orders cover every need, honor every contract and give
   every critical part two sources. Just then, the report's section on gaps says "Every need is
   covered", and the command exits with 0 and not 1, unless its output was lost.
+- If the suppliers' caps add up to exactly 100% and the split by caps could be placed, the award is no
+  worse than it, by contracts, cover, second sources and then cost. That holds for any budget and seed.
 - Every policy gets one comparison, and if there are several, there's one for them all.
 - A policy's cost is the award's cost less that of an alternative, which passes the check with just
   that policy lifted and every other term as it was. That the alternative is a good one is only tested.

@@ -1,5 +1,5 @@
 // The library's entry point: finds an award for a tender, and what each policy adds to its cost.
-import ./amounts { Money }
+import ./amounts { Money, whole }
 import ./awards {
   Award, Gaps, Quantities, is_lawful, may_order, serves_every_part, states_every_gap, total_bill,
 }
@@ -90,13 +90,16 @@ pub fn make(tender: Tender, steps: Size = default_steps, seed: u64 = 0) -> Plan 
     award = run_pass(tender, award, edit trials, edit budget, budget.left / (passes + 1 - pass))
   }
 
+  // The split comes last, since a search that started from it would have no slack to move in.
+  split = split_by_caps(tender)
+  if split is some(units) { award = better_of(tender, award, units) }
   adjust_trials(tender, award, edit trials, edit budget)
 
   var comparisons = List<Comparison>()
   for trial in trials {
     // What's lawful without one policy is also lawful without them all.
     rivals = if trial.lifted.size > 1 { trials.map(other => other.best) } else { [trial.best] }
-    comparisons.push(compare(tender, award, trial.lifted, rivals))
+    comparisons.push(compare(tender, award, trial.lifted, rivals, split))
   }
 
   Plan { award, comparisons, steps_used: steps - budget.left }
@@ -112,6 +115,32 @@ pub spec fn is_split_by_caps(tender: Tender, units: Quantities) -> Bool {
         units[s][p] * 10_000 == part.need * (supplier.share_cap?.units else 0)
       }
     }
+}
+
+// Such caps leave no slack, so the search seldom finds a way to cover every need within them.
+fn split_by_caps(tender: Tender) -> Quantities? {
+  claim every units: Quantities {
+    if is_split_by_caps(tender, units) { result == units }
+  }
+
+  caps = tender.suppliers.map(supplier => supplier.share_cap?.units else 0)
+  if caps.sum() != whole { return none }
+  if caps.any(cap => tender.parts.any(part => part.need * cap % whole != 0)) { return none }
+  caps.map(cap => tender.parts.map(part => part.need * cap / whole))
+}
+
+// Returns the award for these quantities if they're lawful and better, and otherwise `award`.
+fn better_of(tender: Tender, take award: Award, units: Quantities) -> Award {
+  claim if is_lawful(tender, old award) and states_every_gap(tender, old award) {
+    is_lawful(tender, result) and states_every_gap(tender, result)
+  }
+
+  claim if every s, row in units { may_order(tender, s, row) } {
+    result.rank() <= awards.check(tender, units).rank()
+  }
+
+  other = awards.check(tender, units) catch _ { return award }
+  if other.rank() < award.rank() { other } else { award }
 }
 
 // A trial may stumble on a saving that has nothing to do with its policy, which would then be
@@ -190,7 +219,13 @@ pub spec fn is_backed(comparison: Comparison, tender: Tender, award: Award) -> B
     }
 }
 
-fn compare(tender: Tender, award: Award, lifted: [Policy], rivals: [Quantities]) -> Comparison {
+fn compare(
+  tender: Tender,
+  award: Award,
+  lifted: [Policy],
+  rivals: [Quantities],
+  split: Quantities?,
+) -> Comparison {
   claim is_backed(result, tender, award) and result.lifted == lifted
   claim if succeeds { splits_tried() == 0 }
 
@@ -199,7 +234,8 @@ fn compare(tender: Tender, award: Award, lifted: [Policy], rivals: [Quantities])
     panic("lifting a policy only allows more, but the award now has {breach}")
   }
 
-  alternative = search.find(relaxed, [own.quantities()] + rivals, 0, 0).award
+  var alternative = search.find(relaxed, [own.quantities()] + rivals, 0, 0).award
+  if split is some(units) { alternative = better_of(relaxed, alternative, units) }
   (before, after) = (alternative.gaps(), own.gaps())
   Comparison {
     lifted,

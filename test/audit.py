@@ -300,6 +300,18 @@ def check_against_exact_answer(seed):
     assert audit({"parts": parts, "suppliers": suppliers}, 5_000_000).cost == exact
 
 
+def check_tight_caps(caps, need, gears, pumps, most):
+    """The caps add up to 100%, and `most` is what the split by caps costs."""
+    suppliers = [{"name": f"supplier {s}", "share_cap": cap,
+                  "quotes": {"Gear": {"price": gear, "capacity": need},
+                             "Pump": {"price": pump, "capacity": need}}}
+                 for s, (cap, gear, pump) in enumerate(zip(caps, gears, pumps))]
+    tender = {"parts": [{"name": name, "need": need} for name in ("Gear", "Pump")],
+              "suppliers": suppliers}
+    award = audit(tender, 20_000_000)
+    assert not any(lacks(tender, award.orders)) and award.cost <= most
+
+
 if __name__ == "__main__":
     audit(factory(1, 500), 10_000_000)
     for seed in range(20):
@@ -312,5 +324,8 @@ if __name__ == "__main__":
     with open(os.path.join(os.path.dirname(__file__), "../examples/factory.json")) as example:
         audit(json.load(example), 100_000)
     audit(extremes(), 1_000_000)
+    gears = [7.13, 7.63, 8.13, 8.63, 9.13]
+    check_tight_caps([20] * 5, 100, gears, [42.4, 42.9, 43.4, 43.9, 41.9], 5103)
+    check_tight_caps([40, 30, 20, 10], 1000, gears, [42.4, 42.9, 43.4, 41.9], 50_330)
     for seed in range(4):
         check_against_exact_answer(seed)
