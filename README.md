@@ -83,9 +83,9 @@ just over 100%.
 A policy's cost is the difference from the best award that was found with only that policy lifted. So
 the costs needn't add up, and each is an estimate. On made-up tenders of 30 and 200 parts, changing
 the seed moved the total by up to 0.2%. On four of 40 parts with caps and discounts, a policy's cost
-differed from that of far longer searches by about 0.03% of the total on average, and by up to 0.8%.
+differed from that of far longer searches by about 0.03% of the total on average, and by up to 0.7%.
 That can be more than the policy's whole cost, so **0.00 means that no saving was found**: about one
-in seven of the policies that cost over 0.02% of the total was shown so. The savings that get missed
+in ten of the policies that cost over 0.02% of the total was shown so. The savings that get missed
 are mostly those that need several parts to move together. Before you act on a figure, try more steps
 and several seeds.
 
@@ -163,7 +163,7 @@ These are **only tested**:
   On up to 500 parts, test/plain_savings.py checks that no figure is below what handing one printed
   line to another supplier would save.
 - The search's answer always passes the check, and no accepted tender overflows.
-- Reading the input, and refusing bad input.
-- The rest of the printed report. test/audit.py takes the quantities from it, and works out every
-  other row independently. In the policies' table it checks the names and the signs, since the
-  alternatives aren't printed.
+- Reading the input, refusing bad input, and naming the part of a quote that's wrong.
+- The rest of the printed report, with its shares and its warning about 0.00. test/audit.py takes the
+  quantities from it, and works out every other row independently. In the policies' table it checks
+  the names and the signs, since the alternatives aren't printed.

@@ -139,7 +139,7 @@ def check_against_best_known():
     # numbers should pass. One that gives the policies' searches a tenth of the steps doesn't.
     assert sum(errors) / len(errors) <= 0.035, sum(errors) / len(errors)
     assert max(errors) <= 0.8, max(errors)
-    assert len(overlooked) <= 7, overlooked
+    assert len(overlooked) <= 5, overlooked
 
 
 def record_best_known():
