@@ -84,9 +84,13 @@ pub fn value_of(tender: Tender, order: Order) -> Int {
   require order.lines.size == tender.parts.size
   claim result == value_of_units(tender, units_in(order))
 
-  List
-    .filled_by(order.lines.size, p => order.lines[p].units * tender.unit_value(tender.parts[p]))
-    .sum()
+  // Most lines are empty, and valuing a part means sorting its quotes.
+  values = List.filled_by(order.lines.size, p => {
+    units = order.lines[p].units
+    if units == 0 { 0 } else { units * tender.unit_value(tender.parts[p]) }
+  })
+
+  values.sum()
 }
 
 fn exceeds(cap: Percent?, amount: Int, of: Int) -> Bool {
