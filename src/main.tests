@@ -118,6 +118,20 @@ test "any mistake in any quote is refused with its part's whole name, on one saf
   })
 }
 
+test "no character in a quote's key can make a refusal unsafe to print" with scenarios {
+  var name = ""
+  for code in 0..0x2100 { name.push_char(try Char.of(u32(code))) }
+  quote = each(`{}`, `{"price": 1, "capacity": 1}`)  // The second is only for an unknown part.
+  input = `{"parts": [], "suppliers": [{"name": "Acme", "quotes": {`
+    + "{json.quote(name)}: {quote}"
+    + `}}]}`
+  with_tool(() => {
+    outcome = run_command("-", input: input)
+    expect outcome.exit_code == 2
+    expect outcome.stderr.char_list().filter(c => c.is_unsafe_to_print()) == ['\n']
+  })
+}
+
 test "damaged input is either refused or planned" (position: u16, new_byte: u8?) {
   var input = copy factory
   index = Int(position) % input.size
