@@ -20,7 +20,9 @@ data Options {
 Options is cli.Cli { file as "FILE" }
 
 fn report_error(exit_code: u8, message: Str) -> u8 {
-  io.report(exit_code, "award: {system.unquoted_line(message)}")
+  // `unquoted_line` escapes every other character that's unsafe to print.
+  line = system.unquoted_line(message.replace("\t", `\x09`))
+  io.report(exit_code, "award: {line}")
 }
 
 fn main() -> u8 {

@@ -112,7 +112,7 @@ test "any mistake in any quote is refused with its part's whole name, on one saf
       outcome = run_command("-", input: input)
       line = outcome.stderr.trim_suffix("\n")
       expect outcome.exit_code == 2 and not line.char_list().any(c => c.is_unsafe_to_print())
-      expect line.contains("\"{system.unquoted_line(name)}\"")
+      expect line.contains("\"{system.unquoted_line(name)}\"".replace("\t", `\x09`))
       expect name.contains("Seal") or not line.contains("Seal")
     }
   })
