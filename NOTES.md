@@ -9,20 +9,34 @@ There are none.
 3. A discount or a price break counts only when my order really reaches its threshold.
 4. No supplier gets more than its share cap, of one part or of the whole. For the whole, each part is
    valued as README.md says. A quote that I can't buy from changes no value, whatever its price, and
-   nor does lifting a policy.
+   nor does lifting a policy, or a limit that keeps a quote out.
 5. I'm told of every need that's uncovered, every contract that isn't honored, and every critical
-   part that has no second source.
-6. What a policy is said to add is the difference from an award that I could really place without it.
+   part that has no second source, even where one of my limits is the cause.
+6. What a policy is said to add is the difference from an award that I could really place without it,
+   and that keeps every other policy and limit.
 7. The search stays within my step budget, and the same input gives me the same answer.
 8. If the suppliers' caps add up to exactly 100%, and I could place the award that gives each of them
-   exactly its cap's share of every need, then my award is no worse than that one.
+   exactly its cap's share of every need, then my award is no worse than that one. I could place
+   it only if it keeps my limits.
+9. No award breaks a limit that I set, on any budget or seed: on the suppliers in all, on the suppliers
+   of one part, or on the smallest share.
 
 ## Other rules
 - Shares are of the need, and not of the money spent. A part's cap and a contract are percentages of
   that part's need. A supplier's cap is a percentage of all the needs together, each at its part's value.
-- When policies conflict, a capacity, a minimum order or a share cap never gives way. Within those,
-  contracts come first, then covering the need, then second sources, and then cost. An award that falls
-  short is still printed, with what it lacks.
+- When policies conflict, a capacity, a minimum order, a share cap or a limit never gives way. Within
+  those, contracts come first, then covering the need, then second sources, and then cost. An award that
+  falls short is still printed, with what it lacks.
+- A supplier with a contract counts toward the limits like any other. A contract's line, or a second
+  source's, has to reach the smallest share too.
+- Each limit has a row in the policies' table, even if it makes no difference. A smallest share of 0 has
+  none. A part's own limit follows that part's other rows. After all the parts come the limit in all,
+  the limit per part and the smallest share.
+- Lifting a part's own limit frees that part of the general one too. Lifting the general one leaves the
+  parts' own in force. Lifting any other policy leaves every limit as it was, so a critical part that
+  was allowed two suppliers still is when its second source is lifted.
+- A limit on suppliers may be above the number of bidders. One that's `null` isn't set, as with a cap.
+  A critical part whose own limit is 1 is refused by name, even if its need is zero.
 - A contract is binding, so it's honored even if that takes surplus, which is shown.
 - An award may also buy surplus if a pack size, a minimum or another policy calls for it, or if reaching
   a price break or a discount lowers the total. The surplus counts as worth nothing.
@@ -35,8 +49,9 @@ There are none.
   everything, that favors covering cheap parts.
 - A contract that can't be honored, as when it's above a capacity or a cap, is met as nearly as it can
   be, and isn't refused as input.
-- A promised share and a second source's share round up to a unit, and a cap rounds down. Surplus
-  counts toward a cap, so even a cap of 100% forbids rounding one supplier's order up past the need.
+- A promised share, a second source's share and the smallest share round up to a unit, and a cap rounds
+  down. Surplus counts toward a cap, so even a cap of 100% forbids rounding one supplier's order up past
+  the need.
 - Each line's goods round to the nearest cent, with a half going up. A discount rounds down.
 - Breaks and discounts may be in any order, but one that's worse than a lower tier is refused. So is a
   price of zero.
