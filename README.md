@@ -37,6 +37,7 @@ required, and an unknown field is refused. A refusal for a mistake inside a quot
 |-|-|-|
 | the file | **parts**, **suppliers** | Two lists |
 | | second_source_share | How much of a need makes a supplier count as a source. It's 10 by default |
+| | smallest_share | Each line that's ordered is at least this much of its part's need. It's 0 by default |
 | a part | **name**, **need** | |
 | | critical | If true, the part should have two sources |
 | | share_cap | The most of this need that any one supplier may get |

@@ -1,8 +1,8 @@
 // The judge of every award. Whatever proposes the quantities, only `check` can make an Award.
-import ./amounts { Money, Percent, share_rounded_down }
+import ./amounts { Money, Percent, share_rounded_down, share_rounded_up }
 import ./coverage { Coverage, has_no_gap, has_no_negative_gap, is_served, tells_all }
 import ./orders { Order, Refusal, bill, follows_bid, units_in, would_take }
-import ./tenders { Tender, needs_of, value_of_units }
+import ./tenders { Part, Tender, needs_of, value_of_units }
 
 // `units[s][p]` is how many units of part p are ordered from supplier s.
 pub type Quantities = List<List<Int>>
@@ -61,6 +61,7 @@ pub type Breach =
   | refused(supplier: Text, Refusal)
   | over_part_cap(supplier: Text, part: Text)
   | over_supplier_cap(supplier: Text)
+  | below_smallest_share(supplier: Text, part: Text)
 
 pub spec fn is_within(cap: Percent?, amount: Int, of: Int) -> Bool {
   percent = cap else return true
@@ -99,8 +100,22 @@ fn exceeds(cap: Percent?, amount: Int, of: Int) -> Bool {
   cap is some(percent) and amount > share_rounded_down(of, percent)
 }
 
+// Says that none of these lines is for less than the smallest share of its part's need.
+pub spec fn has_no_small_line(tender: Tender, units: [Int]) -> Bool {
+  units.size == tender.parts.size and every p, part in tender.parts {
+    units[p] == 0 or units[p] * 10_000 >= part.need * tender.limits.smallest_share.units
+  }
+}
+
+// The fewest units of this part that reach the smallest share.
+pub fn smallest_line(tender: Tender, part: Part) -> Int {
+  share_rounded_up(part.need, tender.limits.smallest_share)
+}
+
 pub spec fn may_order(tender: Tender, s: Int, units: [Int]) -> Bool {
-  keeps_caps(tender, s, units) and would_take(tender.suppliers[s], tender.parts, units)
+  keeps_caps(tender, s, units)
+    and has_no_small_line(tender, units)
+    and would_take(tender.suppliers[s], tender.parts, units)
 }
 
 fn check_order(tender: Tender, s: Size, units: [Int], all_needs: Int) -> Order {
@@ -108,6 +123,7 @@ fn check_order(tender: Tender, s: Size, units: [Int], all_needs: Int) -> Order {
   claim succeeds == may_order(tender, s, units)
   claim if succeeds { follows_bid(result, tender.suppliers[s], tender.parts) }
   claim if succeeds { keeps_caps(tender, s, units_in(result)) }
+  claim if succeeds { has_no_small_line(tender, units_in(result)) }
   claim if succeeds {
     every p, line in result.lines { line.units == units[p] }
   }
@@ -121,6 +137,10 @@ fn check_order(tender: Tender, s: Size, units: [Int], all_needs: Int) -> Order {
     if exceeds(part.share_cap, units[p], part.need) {
       fail Breach.over_part_cap(supplier.name, part.name)
     }
+
+    if 0 < units[p] < smallest_line(tender, part) {
+      fail Breach.below_smallest_share(supplier.name, part.name)
+    }
   }
 
   if exceeds(supplier.share_cap, value_of(tender, order), all_needs) {
@@ -132,7 +152,9 @@ fn check_order(tender: Tender, s: Size, units: [Int], all_needs: Int) -> Order {
 
 pub spec fn is_lawful(tender: Tender, award: Award) -> Bool {
   award.orders.size == tender.suppliers.size and every s, order in award.orders {
-    follows_bid(order, tender.suppliers[s], tender.parts) and keeps_caps(tender, s, units_in(order))
+    follows_bid(order, tender.suppliers[s], tender.parts)
+      and keeps_caps(tender, s, units_in(order))
+      and has_no_small_line(tender, units_in(order))
   }
 }
 

@@ -1,5 +1,5 @@
 import ./bids { Quote, Supplier }
-import ./tenders { Part }
+import ./tenders { Limits }
 
 // The needs are worth 2,000: half of that in bolts, and half in gears.
 fn capped(bolt_cap: Percent? = none, bell_cap: Percent? = none) -> Tender {
@@ -39,6 +39,17 @@ test "a supplier's cap adds up its parts, each at the part's value" {
 
 test "buying surplus from someone else doesn't loosen a cap" {
   expect check(capped(bell_cap: 25), [[5000, 500], [301, 20]]) fails :over_supplier_cap("Bell")
+}
+
+fn limited(tender: Tender, limits: Limits) -> Tender {
+  Tender.new(tender.parts, tender.suppliers, tender.source_share, limits)
+}
+
+test "a line has to reach the smallest share, rounded up to a unit, unless it's empty" {
+  tender = limited(capped(), Limits { smallest_share: 10.01 })
+  expect check(tender, [[899, 100], [101, 0]]).is_complete()
+  expect check(tender, [[900, 100], [100, 0]]) fails :below_smallest_share("Bell", "bolt")
+  expect check(tender, [[1000, 10], [0, 90]]) fails :below_smallest_share("Acme", "gear")
 }
 
 // Acme has a contract for a quarter of the seals, which comes to 26 of them.

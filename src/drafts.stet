@@ -3,7 +3,7 @@
 //
 // Nothing here is trusted: `awards.check` judges what the search ends up with.
 import ./amounts { Money, share_rounded_down }
-import ./awards { Gaps, Quantities, Rank }
+import ./awards { Gaps, Quantities, Rank, smallest_line }
 import ./bids { Quote, Supplier }
 import ./coverage { promised_units, source_units, sources_wanted }
 import ./tenders { Tender }
@@ -102,6 +102,7 @@ pub fn Draft.new(tender: Tender) -> Draft {
       sources_wanted: sources_wanted(part),
     }
 
+    smallest = max(1, smallest_line(tender, part))
     gaps.uncovered += need.units
     gaps.missing_sources += need.sources_wanted
     for s, supplier in tender.suppliers {
@@ -114,7 +115,7 @@ pub fn Draft.new(tender: Tender) -> Draft {
       var most: Int = min(quote.capacity, accounts[s].max_value / need.unit_value)
       if part.share_cap is some(cap) { most = min(most, share_rounded_down(part.need, cap)) }
       most -= most % quote.pack_size
-      least = max(1, Int(quote.minimum_units)).round_up(quote.pack_size)
+      least = max(smallest, Int(quote.minimum_units)).round_up(quote.pack_size)
       if least > most { continue }
 
       need.offers.push(offers.size)

@@ -1,10 +1,10 @@
-import ./samples { small_tender }
+import ./samples { limited_tender, small_tender }
 
 test "the running totals agree with the check after every change" (
   seed: u64,
   changes: List<(u8, u8)>,
 ) {
-  tender = small_tender(seed, 3, 3)
+  tender = each(small_tender(seed, 3, 3), limited_tender(seed, 3, 3))
   var draft = Draft.new(tender)
   if draft.offers.is_empty() { return }
 

@@ -267,3 +267,71 @@ test "caps that add up to 100% leave no need uncovered" with scenarios {
     }
   })
 }
+
+// `top` is any other fields of the file, each with a comma after it.
+fn tender_json(top: Str, parts: Str, bids: [(Str, Str)]) -> Text {
+  suppliers = bids.map(((name, terms)) => `{"name": "` + name + `", ` + terms + "}")
+  "\{" + top + `"parts": [` + parts + `], "suppliers": [` + suppliers.join(", ") + "]}"
+}
+
+fn gears_in_packs(bells_capacity: Int) -> Text {
+  tender_json(`"smallest_share": 10,`, `{"name": "Gear", "need": 121}`, [
+    ("Acme", `"quotes": {"Gear": {"price": 10, "capacity": 116}}`),
+    (
+      "Bell",
+      `"quotes": {"Gear": {"price": 12, "pack_size": 4, "capacity": ` + "{bells_capacity}}}",
+    ),
+  ])
+}
+
+test "a line is raised to the smallest share, or left out if it can't be" with scenarios {
+  with_tool(() => {
+    expect_report(gears_in_packs(100), 0, [
+      "Gear 105 x 1 105 10.0000 1,050.00 0.00",
+      "Gear 4 x 4 16 12.0000 192.00 0.00",
+      "Total 1,242.00",
+      "Smallest share 16.00",
+      last_without_warning,
+    ])
+    expect_report(gears_in_packs(12), 1, [
+      "Gear 116 x 1 116 10.0000 1,160.00 0.00",
+      "Total 1,160.00",
+      "Gear: the need is uncovered by 5 units",
+      "Smallest share -66.00 uncovered units +5",
+      last_without_warning,
+    ])
+  })
+}
+
+test "a quote that the smallest share keeps out still sets its part's value" with scenarios {
+  input = motors_and_frames(`"Motor": {"price": 50, "capacity": 5}`)
+    .replace(`"share_cap": 30`, `"share_cap": 35`)
+    .replace(`"parts"`, `"smallest_share": 60, "parts"`)
+  with_tool(() => expect_report(input, 0, [
+    "Motor 10 x 1 10 100.0000 1,000.00 0.00",
+    "Acme 1,000.00 33.34% 35%",
+    "Bell 1,000.00 66.67%",
+    "Cole 0.00 0.00%",
+    "Total 2,000.00",
+    "Share cap on Acme 0.00",
+    "Smallest share 250.00",
+    "All of these together 250.00",
+    warning,
+  ]))
+}
+
+test "a smallest share has to be a percentage, and one of 0 changes nothing" with scenarios {
+  input = motors_and_frames("")
+  share = each("-1", "100.01", "0.001")
+  with_tool(() => {
+    bad = run_command(
+      "-",
+      input: input.replace(`"parts"`, `"smallest_share": ` + share + `, "parts"`),
+    )
+    expect bad.exit_code == 2 and bad.stderr.starts_with(`award: "smallest_share": `)
+    expect run_command(
+      "- --steps 500",
+      input: input.replace(`"parts"`, `"smallest_share": 0, "parts"`),
+    ) == run_command("- --steps 500", input: input)
+  })
+}

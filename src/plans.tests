@@ -1,7 +1,7 @@
 import random
 import ./amounts { Points, UnitMoney }
 import ./bids { Quote, Supplier }
-import ./samples { best_rank, small_tender }
+import ./samples { best_rank, limited_tender, small_tender }
 import ./tenders { Part }
 
 fn bidder(name: Str, quote: Quote) -> Supplier {
@@ -49,7 +49,8 @@ test "every policy is priced when there are many of them" {
 }
 
 test "on a small tender, the award and each alternative are the best there are" {
-  tender = small_tender(u64(each(100..120)), 2, 3)
+  seed = u64(each(100..120))
+  tender = each(small_tender(seed, 2, 3), limited_tender(seed, 2, 3))
   plan = make(tender, 60_000)
   expect plan.award.rank() == best_rank(tender)
   for comparison in plan.comparisons {
@@ -58,7 +59,7 @@ test "on a small tender, the award and each alternative are the best there are" 
 }
 
 test "however small the budget, it's kept and the comparisons make sense" (seed: u64, steps: u8) {
-  tender = small_tender(seed, 3, 3)
+  tender = each(small_tender(seed, 3, 3), limited_tender(seed, 3, 3))
   plan = make(tender, Int(steps) * 4, seed)
   expect plan.steps_used <= Int(steps) * 4
 

@@ -143,6 +143,7 @@ fn describe(tender: Tender, policy: Policy) -> Text {
     :supplier_cap(s) => "Share cap on {tender.suppliers[s].name}"
     :part_cap(p) => "Share cap for {tender.parts[p].name}"
     :second_source(p) => "Second source for {tender.parts[p].name}"
+    :smallest_share => "Smallest share"
   }
 }
 

@@ -3,7 +3,7 @@ import random { Rng }
 import ./amounts { Money, Percent, Points, UnitMoney }
 import ./awards { Quantities, Rank }
 import ./bids { Discount, PriceBreak, Quote, Supplier }
-import ./tenders { Part, Tender }
+import ./tenders { Limits, Part, Tender }
 
 fn percent(edit rng: Rng, low: Int, high: Int) -> Percent { Points(rng.between(low, high)) }
 
@@ -63,6 +63,14 @@ pub fn small_tender(seed: u64, part_count: Size, supplier_count: Size) -> Tender
   }
 
   Tender.new(parts, suppliers, percent(edit rng, 0, 30))
+}
+
+// The same as `small_tender`, and often with limits on how finely its award is split.
+pub fn limited_tender(seed: u64, part_count: Size, supplier_count: Size) -> Tender {
+  tender = small_tender(seed, part_count, supplier_count)
+  var rng = random.new(~seed), limits = Limits {}
+  if rng.chance(0.5) { limits.smallest_share = percent(edit rng, 5, 70) }
+  Tender.new(tender.parts, tender.suppliers, tender.source_share, limits)
 }
 
 // Tries every number of packs in every quote.

@@ -1,12 +1,18 @@
 import random
 import ./amounts { UnitMoney }
 import ./bids { PriceBreak, Quote, Supplier }
-import ./samples { best_rank, small_tender }
+import ./samples { best_rank, limited_tender, small_tender }
 import ./tenders { Part }
 
 test "finds the best award of a small tender" {
   (parts, suppliers) = each((1, 4), (2, 3), (3, 2))
   tender = small_tender(u64(each(0..40)), parts, suppliers)
+  expect find(tender, [], 10_000, 1).award.rank() == best_rank(tender)
+}
+
+test "finds the best award of a small tender with limits" {
+  (parts, suppliers) = each((1, 4), (2, 3), (3, 2))
+  tender = limited_tender(u64(each(0..40)), parts, suppliers)
   expect find(tender, [], 10_000, 1).award.rank() == best_rank(tender)
 }
 

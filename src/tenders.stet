@@ -14,11 +14,17 @@ pub data Part {
 
 Part is Json { is_critical as "critical" }
 
+// How finely an award may be split.
+pub data Limits {
+  smallest_share: Percent = 0,  // Each line that's ordered is at least this much of its need.
+}
+
 // Elsewhere, a part or a supplier is named by its position in these lists.
 pub type Tender {
   pub readonly parts: List<Part>,
   pub readonly suppliers: List<Supplier>,
   pub readonly source_share: Percent,  // How much of a need makes a supplier count as a source.
+  pub readonly limits: Limits,
 }
   // A part that's listed twice could use a quote's capacity twice, and a supplier its cap.
   claim every a, part in @parts {
@@ -56,11 +62,13 @@ pub fn Tender.new(
   take parts: List<Part>,
   take suppliers: List<Supplier>,
   source_share: Percent = default_source_share,
+  limits: Limits = Limits {},
 ) -> Tender {
   claim if succeeds {
     identical(result.parts, old parts)
       and identical(result.suppliers, old suppliers)
       and result.source_share == source_share
+      and result.limits == limits
   }
 
   check_names(parts.map(part => part.name))
@@ -73,7 +81,7 @@ pub fn Tender.new(
     }
   }
 
-  tender = Tender { parts, suppliers, source_share }
+  tender = Tender { parts, suppliers, source_share, limits }
   if tender.worth() > i128(max_worth) * 10_000 { fail TenderError.too_large }
   tender
 }
@@ -162,6 +170,7 @@ pub type Policy =
   | supplier_cap(supplier: Size)
   | part_cap(part: Size)
   | second_source(part: Size)
+  | smallest_share
 
 pub spec fn is_in_force(tender: Tender, policy: Policy) -> Bool {
   match policy {
@@ -172,6 +181,7 @@ pub spec fn is_in_force(tender: Tender, policy: Policy) -> Bool {
     :supplier_cap(s) => s < tender.suppliers.size and tender.suppliers[s].share_cap is not none
     :part_cap(p) => p < tender.parts.size and tender.parts[p].share_cap is not none
     :second_source(p) => p < tender.parts.size and tender.parts[p].is_critical
+    :smallest_share => tender.limits.smallest_share > 0
   }
 }
 
@@ -201,6 +211,7 @@ pub fn Tender.policies(self) -> List<Policy> {
     if part.is_critical { policies.push(:second_source(p)) }
   }
 
+  if @limits.smallest_share > 0 { policies.push(:smallest_share) }
   policies
 }
 
@@ -218,6 +229,7 @@ spec fn is_listed_up_to(
       :contract(s, p) => s < supplier or (s == supplier and p < quote)
       :supplier_cap(s) => s < caps
       :part_cap(p) | :second_source(p) => p < parts
+      :smallest_share => false
     }
 
     listed.count_of(policy) == (if is_passed and is_in_force(tender, policy) { 1 } else { 0 })
@@ -228,6 +240,8 @@ spec fn is_listed_up_to(
 // was.
 pub spec fn lifts_only(policies: [Policy], tender: Tender, relaxed: Tender) -> Bool {
   relaxed.source_share == tender.source_share
+    and relaxed.limits.smallest_share
+      == (if policies.has(:smallest_share) { 0 } else { tender.limits.smallest_share })
     and relaxed.parts.size == tender.parts.size
     and relaxed.suppliers.size == tender.suppliers.size
     and (every p, part in tender.parts {
@@ -282,6 +296,7 @@ pub fn Tender.without(self, policies: [Policy]) -> Tender {
       :supplier_cap(s) => relaxed.suppliers[s].share_cap = none
       :part_cap(p) => relaxed.parts[p].share_cap = none
       :second_source(p) => relaxed.parts[p].is_critical = false
+      :smallest_share => relaxed.limits.smallest_share = 0
     }
   }
 
@@ -292,6 +307,7 @@ data TenderFile {
   parts: List<Part>,
   suppliers: List<Supplier>,
   second_source_share: Percent = default_source_share,
+  smallest_share: Percent = 0,
 }
 
 TenderFile is Json
@@ -303,7 +319,8 @@ pub fn from_json(text: [u8]) -> Tender {
     fail TenderError.bad_quote(part, e)
   }
 
-  Tender.new(file.parts, file.suppliers, file.second_source_share)
+  limits = Limits { smallest_share: file.smallest_share }
+  Tender.new(file.parts, file.suppliers, file.second_source_share, limits)
 }
 
 // If the error is in a quote, returns that quote's part. The error's path cuts a long name short

@@ -96,7 +96,7 @@ test "a need counts toward that limit at its part's value, and not at a token qu
 }
 
 test "lifting a policy leaves the others as they were" (seed: u64) {
-  tender = samples.small_tender(seed, 4, 4)
+  tender = each(samples.small_tender(seed, 4, 4), samples.limited_tender(seed, 4, 4))
   policies = tender.policies()
   for lifted in policies {
     expect tender.without([lifted]).policies() == policies.filter(policy => policy != lifted)
