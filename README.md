@@ -37,10 +37,12 @@ required, and an unknown field is refused. A refusal for a mistake inside a quot
 |-|-|-|
 | the file | **parts**, **suppliers** | Two lists |
 | | second_source_share | How much of a need makes a supplier count as a source. It's 10 by default |
+| | max_suppliers_per_part | The most suppliers that may get any of one part. For a critical part, 1 means 2 |
 | | smallest_share | Each line that's ordered is at least this much of its part's need. It's 0 by default |
 | a part | **name**, **need** | |
 | | critical | If true, the part should have two sources |
 | | share_cap | The most of this need that any one supplier may get |
+| | max_suppliers | This part's own limit, in place of max_suppliers_per_part. A critical part's can't be 1 |
 | a supplier | **name**, **quotes** | The quotes are keyed by the part's name |
 | | freight | A charge that's paid once, if it gets any order |
 | | minimum_order | The least that its goods may cost, if it gets any order |

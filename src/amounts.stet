@@ -13,6 +13,7 @@ pub type Percent = Points where 0 <= it <= 100
 
 pub type Units = Int where 0 <= it <= 1_000_000_000_000
 pub type PackSize = Int where 1 <= it <= 1_000_000_000_000
+pub type SupplierLimit = Int where it >= 1
 
 // 100%, in the hundredths of a percent that a Percent's `units` counts.
 pub const whole = 10_000

@@ -1,6 +1,6 @@
 // The judge of every award. Whatever proposes the quantities, only `check` can make an Award.
-import ./amounts { Money, Percent, share_rounded_down, share_rounded_up }
-import ./coverage { Coverage, has_no_gap, has_no_negative_gap, is_served, tells_all }
+import ./amounts { Money, Percent, SupplierLimit, share_rounded_down, share_rounded_up }
+import ./coverage { Coverage, has_no_gap, has_no_negative_gap, is_served, tells_all, units_of }
 import ./orders { Order, Refusal, bill, follows_bid, units_in, would_take }
 import ./tenders { Part, Tender, needs_of, value_of_units }
 
@@ -62,6 +62,8 @@ pub type Breach =
   | over_part_cap(supplier: Text, part: Text)
   | over_supplier_cap(supplier: Text)
   | below_smallest_share(supplier: Text, part: Text)
+  | over_own_limit(part: Text)
+  | over_limit_per_part(part: Text)
 
 pub spec fn is_within(cap: Percent?, amount: Int, of: Int) -> Bool {
   percent = cap else return true
@@ -150,12 +152,45 @@ fn check_order(tender: Tender, s: Size, units: [Int], all_needs: Int) -> Order {
   order
 }
 
-pub spec fn is_lawful(tender: Tender, award: Award) -> Bool {
-  award.orders.size == tender.suppliers.size and every s, order in award.orders {
-    follows_bid(order, tender.suppliers[s], tender.parts)
-      and keeps_caps(tender, s, units_in(order))
-      and has_no_small_line(tender, units_in(order))
+spec fn allows(limit: SupplierLimit?, suppliers: Int) -> Bool {
+  most = limit else return true
+  suppliers <= most
+}
+
+// Says that no more suppliers get something than the limits allow.
+pub spec fn keeps_supplier_limits(tender: Tender, units: Quantities) -> Bool {
+  every p, limit in tender.part_limits {
+    allows(limit, units.count(row => (row.get(p) else 0) > 0))
   }
+}
+
+fn check_supplier_limits(tender: Tender, units: Quantities) {
+  proved require every row in units { row.size == tender.parts.size }
+  claim succeeds == keeps_supplier_limits(tender, units)
+
+  for p, part in tender.parts {
+    limit = tender.part_limits[p] else continue
+    if units.count(row => row[p] > 0) <= limit { continue }
+    if part.max_suppliers is none { fail Breach.over_limit_per_part(part.name) }
+    fail Breach.over_own_limit(part.name)
+  }
+}
+
+// Says that the buyer could place these quantities.
+pub spec fn may_award(tender: Tender, units: Quantities) -> Bool {
+  (every s, row in units { may_order(tender, s, row) }) and keeps_supplier_limits(tender, units)
+}
+
+pub spec fn is_lawful(tender: Tender, award: Award) -> Bool {
+  award.orders.size == tender.suppliers.size
+    and (every s, order in award.orders {
+      follows_bid(order, tender.suppliers[s], tender.parts)
+        and keeps_caps(tender, s, units_in(order))
+        and has_no_small_line(tender, units_in(order))
+    })
+    and every p, limit in tender.part_limits {
+      allows(limit, award.orders.count(order => units_of(order, p) > 0))
+    }
 }
 
 pub spec fn states_every_gap(tender: Tender, award: Award) -> Bool {
@@ -173,7 +208,7 @@ pub fn check(tender: Tender, units: Quantities) -> Award {
   require units.size == tender.suppliers.size
 
   // It refuses nothing that the rules allow.
-  claim succeeds == every s, row in units { may_order(tender, s, row) }
+  claim succeeds == may_award(tender, units)
   claim if succeeds {
     is_lawful(tender, result) and states_every_gap(tender, result)
   }
@@ -187,6 +222,7 @@ pub fn check(tender: Tender, units: Quantities) -> Award {
   all_needs = tender.value_of_needs()
   var checked = List<Order>()
   for s in 0..tender.suppliers.size { checked.push(check_order(tender, s, units[s], all_needs)) }
+  check_supplier_limits(tender, units)
   var parts = List<Coverage>()
   for p in 0..tender.parts.size { parts.push(coverage.of_part(tender, checked, p)) }
   Award { orders: checked, coverage: parts }

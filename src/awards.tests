@@ -52,6 +52,17 @@ test "a line has to reach the smallest share, rounded up to a unit, unless it's 
   expect check(tender, [[1000, 10], [0, 90]]) fails :below_smallest_share("Acme", "gear")
 }
 
+test "even one unit counts toward a part's limit, and the refusal says which limit that is" {
+  general = limited(capped(), Limits { max_suppliers_per_part: 1 })
+  expect check(general, [[1000, 0], [0, 100]]).is_complete()
+  expect check(general, [[1000, 1], [0, 99]]) fails :over_limit_per_part("gear")
+
+  parts = general.parts.map(part => Part { ..part, max_suppliers: 1 })
+  expect check(Tender.new(parts, general.suppliers), [[1, 0], [999, 100]]) fails :over_own_limit(
+    "bolt"
+  )
+}
+
 // Acme has a contract for a quarter of the seals, which comes to 26 of them.
 fn seals(need: Int = 101, source_share: Percent = 10) -> Tender {
   quote = Quote { price: 1, capacity: 500 }

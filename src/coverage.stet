@@ -78,7 +78,7 @@ pub spec fn is_served(tender: Tender, placed: [Order], p: Int) -> Bool {
     }
 }
 
-spec fn units_of(order: Order, p: Int) -> Int { order.lines.get(p)?.units else 0 }
+pub spec fn units_of(order: Order, p: Int) -> Int { order.lines.get(p)?.units else 0 }
 
 pub fn of_part(tender: Tender, placed: [Order], p: Size) -> Coverage {
   require placed.size == tender.suppliers.size, placed.all(order => p < order.lines.size)

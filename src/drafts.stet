@@ -39,7 +39,9 @@ pub data Need {
   lowest_price: Int = Int.max_value(),  // It's of the quotes that can be bought from.
   source_units: Int,
   sources_wanted: Int,
+  max_lines: Int,
   offers: List<Size> = [],
+  lines: Int = 0,
   bought: Int = 0,
   sources: Int = 0,
 }
@@ -78,6 +80,7 @@ pub type Draft {
   pub readonly needs: List<Need>,
   pub readonly accounts: List<Account>,
   pub readonly gaps: Gaps,
+  excess_lines: Int = 0,        // How far the parts are over their limits on suppliers.
   undo_log: List<(Size, Int)>,  // Each offer that has changed, with the units that it had.
 }
 
@@ -100,6 +103,7 @@ pub fn Draft.new(tender: Tender) -> Draft {
       unit_value: tender.unit_value(part),
       source_units: source_units(tender, part),
       sources_wanted: sources_wanted(part),
+      max_lines: tender.part_limits[p] else Int.max_value(),
     }
 
     smallest = max(1, smallest_line(tender, part))
@@ -157,9 +161,13 @@ fn Draft.update_totals(edit self, at: Size, units: Int) {
   need.bought = bought
   need.sources = sources
 
+  new_lines = Int(units > 0) - Int(offer.units > 0)
+  @excess_lines += max(need.lines + new_lines, need.max_lines) - max(need.lines, need.max_lines)
+  need.lines += new_lines
+
   goods = offer.quote.goods(units)
   freight = offer.quote.freight_per_pack * (units / offer.quote.pack_size)
-  account.lines += Int(units > 0) - Int(offer.units > 0)
+  account.lines += new_lines
   account.goods += goods - offer.goods
   account.line_freight += freight - offer.freight
   account.value += (units - offer.units) * need.unit_value
@@ -171,9 +179,11 @@ fn Draft.update_totals(edit self, at: Size, units: Int) {
   offer.freight = freight
 }
 
-// An offer's own limits always hold, but a supplier's totals can be out of bounds for a while.
+// An offer's own limits always hold, but a part's or a supplier's totals can be out of bounds for a
+// while.
 pub fn Draft.is_lawful(self) -> Bool {
-  not @accounts.any(account => account.is_over_cap() or account.is_below_minimum())
+  @excess_lines == 0
+    and not @accounts.any(account => account.is_over_cap() or account.is_below_minimum())
 }
 
 pub fn Draft.rank(self) -> Rank {

@@ -15,7 +15,10 @@ test "the running totals agree with the check after every change" (
     draft.set(at, if amount < 128 { offer.at_least(units) } else { offer.at_most(units) })
 
     award = awards.check(tender, draft.quantities()) catch breach {
-      expect breach is :over_supplier_cap(_) | :refused(_, :below_minimum_order)
+      expect breach is :over_supplier_cap(_)
+        | :refused(_, :below_minimum_order)
+        | :over_own_limit(_)
+        | :over_limit_per_part(_)
       expect not draft.is_lawful()
       continue
     }

@@ -335,3 +335,86 @@ test "a smallest share has to be a percentage, and one of 0 changes nothing" wit
     ) == run_command("- --steps 500", input: input)
   })
 }
+
+// `terms` is any other fields of the part, each with a comma before it.
+fn three_bids_for_gears(top: Str, terms: Str = "") -> Text {
+  tender_json(top, `{"name": "Gear", "need": 100` + terms + "}", [
+    ("Acme", `"quotes": {"Gear": {"price": 10, "capacity": 60}}`),
+    ("Bell", `"quotes": {"Gear": {"price": 11, "capacity": 30}}`),
+    ("Cole", `"quotes": {"Gear": {"price": 12, "capacity": 100}}`),
+  ])
+}
+
+const acme_and_cole: List<Str> = [
+  "Gear 60 x 1 60 10.0000 600.00 0.00",
+  "Gear 40 x 1 40 12.0000 480.00 0.00",
+  "Total 1,080.00",
+]
+
+test "a part goes to no more suppliers than the limit per part" with scenarios {
+  with_tool(() => {
+    expect_report(
+      three_bids_for_gears(`"max_suppliers_per_part": 2,`),
+      0,
+      acme_and_cole + ["Limit on suppliers per part 30.00", last_without_warning],
+    )
+    expect_report(three_bids_for_gears(`"max_suppliers_per_part": 1,`), 0, [
+      "Gear 100 x 1 100 12.0000 1,200.00 0.00",
+      "Total 1,200.00",
+      "Limit on suppliers per part 150.00",
+      last_without_warning,
+    ])
+  })
+}
+
+test "a part's own limit replaces the general one, and has its own row" with scenarios {
+  input = three_bids_for_gears(`"max_suppliers_per_part": 1,`, `, "max_suppliers": 2`)
+  with_tool(
+    () => expect_report(
+      input,
+      0,
+      acme_and_cole + [
+        "Limit on suppliers for Gear 30.00",
+        "Limit on suppliers per part 0.00",
+        "All of these together 30.00",
+        warning,
+      ],
+    )
+  )
+}
+
+test "a limit of 1 per part lets a critical part have two, even with that lifted" with scenarios {
+  input = three_bids_for_gears(`"max_suppliers_per_part": 1,`, `, "critical": true`)
+  with_tool(
+    () => expect_report(
+      input,
+      0,
+      acme_and_cole + [
+        "Second source for Gear 0.00",
+        "Limit on suppliers per part 30.00",
+        "All of these together 30.00",
+        warning,
+      ],
+    )
+  )
+}
+
+test "a limit on suppliers has to be a whole number, 1 or more" with scenarios {
+  limit = each("0", "-1", "1.5", `"2"`, "true")
+  (field, input) = each(
+    ("max_suppliers_per_part", three_bids_for_gears(`"max_suppliers_per_part": ` + limit + ",")),
+    ("parts[0].max_suppliers", three_bids_for_gears("", `, "max_suppliers": ` + limit)),
+  )
+  with_tool(() => {
+    outcome = run_command("-", input: input)
+    expect outcome.exit_code == 2 and outcome.stderr.starts_with("award: \"{field}\": ")
+  })
+}
+
+test "a critical part whose own limit is 1 is refused by name" with scenarios {
+  input = three_bids_for_gears("", `, "critical": true, "max_suppliers": 1`)
+  with_tool(() => {
+    expect run_command("-", input: input)
+      == refusal(`"Gear" is critical, so its max_suppliers can't be 1`)
+  })
+}

@@ -122,6 +122,10 @@ fn Mover.split_again(edit self, edit draft: Draft, at: Size, units: Int) {
   @rng.shuffle(edit @others)
   if @one_in(2) { @others.sort_by(other => draft.offers[other].units == 0) }
 
+  // Those that the part's limit on suppliers has no room for get nothing.
+  room = draft.needs[part].max_lines - Int(units > 0)
+  while @others.size > room and @others.pop() is some(other) { draft.set(other, 0) }
+
   // Passing a cap or opening an account below its minimum can pay, but only if it's then repaired.
   is_careful = @one_in(2)
   for other in @others {

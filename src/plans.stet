@@ -1,7 +1,7 @@
 // The library's entry point: finds an award for a tender, and what each policy adds to its cost.
 import ./amounts { Money, whole }
 import ./awards {
-  Award, Gaps, Quantities, is_lawful, may_order, serves_every_part, states_every_gap, total_bill,
+  Award, Gaps, Quantities, is_lawful, may_award, serves_every_part, states_every_gap, total_bill,
 }
 import ./moves { splits_tried }
 import ./search
@@ -61,7 +61,7 @@ pub fn make(tender: Tender, steps: Size = default_steps, seed: u64 = 0) -> Plan 
 
   // Whatever the budget, the award is no worse than a split by caps that could be placed.
   claim every units: Quantities {
-    if is_split_by_caps(tender, units) and (every s, row in units { may_order(tender, s, row) }) {
+    if is_split_by_caps(tender, units) and may_award(tender, units) {
       result.award.rank() <= awards.check(tender, units).rank()
     }
   }
@@ -135,9 +135,7 @@ fn better_of(tender: Tender, take award: Award, units: Quantities) -> Award {
     is_lawful(tender, result) and states_every_gap(tender, result)
   }
 
-  claim if every s, row in units { may_order(tender, s, row) } {
-    result.rank() <= awards.check(tender, units).rank()
-  }
+  claim if may_award(tender, units) { result.rank() <= awards.check(tender, units).rank() }
 
   other = awards.check(tender, units) catch _ { return award }
   if other.rank() < award.rank() { other } else { award }
@@ -202,7 +200,7 @@ fn improves_on(award: Award, tender: Tender, units: Quantities) -> Bool {
 // Lifting a supplier's cap can reshape the whole award, so it needs a longer search than one part.
 // It grows with the number of trials, so that hundreds of small ones can't crowd it out.
 fn effort(lifted: [Policy], trial_count: Size) -> Int {
-  if lifted is [:contract(_, _) | :part_cap(_) | :second_source(_)] {
+  if lifted is [:contract(_, _) | :part_cap(_) | :second_source(_) | :own_limit(_)] {
     1
   } else {
     3 + trial_count / 5

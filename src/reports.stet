@@ -143,6 +143,8 @@ fn describe(tender: Tender, policy: Policy) -> Text {
     :supplier_cap(s) => "Share cap on {tender.suppliers[s].name}"
     :part_cap(p) => "Share cap for {tender.parts[p].name}"
     :second_source(p) => "Second source for {tender.parts[p].name}"
+    :own_limit(p) => "Limit on suppliers for {tender.parts[p].name}"
+    :limit_per_part => "Limit on suppliers per part"
     :smallest_share => "Smallest share"
   }
 }

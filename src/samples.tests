@@ -70,7 +70,15 @@ pub fn limited_tender(seed: u64, part_count: Size, supplier_count: Size) -> Tend
   tender = small_tender(seed, part_count, supplier_count)
   var rng = random.new(~seed), limits = Limits {}
   if rng.chance(0.5) { limits.smallest_share = percent(edit rng, 5, 70) }
-  Tender.new(tender.parts, tender.suppliers, tender.source_share, limits)
+  if rng.chance(0.5) { limits.max_suppliers_per_part = rng.between(1, 2) }
+  var parts = tender.parts
+  for edit part in parts {
+    if rng.chance(0.25) {
+      part.max_suppliers = rng.between(1 + Int(part.is_critical), 3)
+    }
+  }
+
+  Tender.new(parts, tender.suppliers, tender.source_share, limits)
 }
 
 // Tries every number of packs in every quote.

@@ -108,7 +108,8 @@ fn Search.finish(self, tender: Tender, units: Quantities) -> Found {
 
 fn Search.focus_on(edit self, lifted: [Policy]) {
   match lifted {
-    [:contract(_, p) | :part_cap(p) | :second_source(p)] => @focus = @draft.needs[p].offers
+    [:contract(_, p) | :part_cap(p) | :second_source(p) | :own_limit(p)] =>
+      @focus = @draft.needs[p].offers
     [:supplier_cap(s)] => @focus = @draft.accounts[s].offers
     else => {}
   }

@@ -1,21 +1,23 @@
 // A tender is the whole problem: the year's needs, the suppliers' bids and the buyer's policies.
 import json { Json }
 import unicode
-import ./amounts { Percent, Units }
+import ./amounts { Percent, SupplierLimit, Units }
 import ./bids { Quote, Supplier }
 import ./values { Supply, can_be_bought, is_value }
 
 pub data Part {
   name: Text,
   need: Units,
-  is_critical: Bool = false,   // A critical part should have a second source.
-  share_cap: Percent? = none,  // The most of the need that any one supplier may get.
+  is_critical: Bool = false,             // A critical part should have a second source.
+  share_cap: Percent? = none,            // The most of the need that any one supplier may get.
+  max_suppliers: SupplierLimit? = none,  // This replaces the tender's limit per part.
 }
 
 Part is Json { is_critical as "critical" }
 
 // How finely an award may be split.
 pub data Limits {
+  max_suppliers_per_part: SupplierLimit? = none,  // For a critical part, 1 means 2.
   smallest_share: Percent = 0,  // Each line that's ordered is at least this much of its need.
 }
 
@@ -25,7 +27,17 @@ pub type Tender {
   pub readonly suppliers: List<Supplier>,
   pub readonly source_share: Percent,  // How much of a need makes a supplier count as a source.
   pub readonly limits: Limits,
+
+  // How many suppliers each part may have. It's settled when the tender is made, since lifting a
+  // second source mustn't tighten it, and lifting a part's own limit mustn't bring in the general
+  // one.
+  pub readonly part_limits: List<SupplierLimit?>,
 }
+  claim @part_limits.size == @parts.size
+  claim every p, part in @parts {
+    if part.max_suppliers is not none { @part_limits[p] == part.max_suppliers }
+  }
+
   // A part that's listed twice could use a quote's capacity twice, and a supplier its cap.
   claim every a, part in @parts {
     every b in 0..a { @parts[b].name != part.name }
@@ -44,6 +56,7 @@ pub type TenderError =
   | repeated_name(Text)
   | unknown_part(supplier: Text, part: Text)
   | bad_quote(part: Text, json.Error)
+  | critical_with_one_supplier(part: Text)
   | too_large
 
 TenderError is Shown {
@@ -53,6 +66,7 @@ TenderError is Shown {
       :repeated_name(name) => "\"{name}\" is listed twice"
       :unknown_part(supplier, part) => "{supplier} quotes for \"{part}\", which isn't in the parts"
       :bad_quote(part, error) => "in the quote for \"{part}\": {error}"
+      :critical_with_one_supplier(part) => "\"{part}\" is critical, so its max_suppliers can't be 1"
       :too_large => "the needs and capacities together are worth over {max_worth.with_commas()}"
     }
   }
@@ -71,6 +85,24 @@ pub fn Tender.new(
       and result.limits == limits
   }
 
+  // A part's own limit replaces the general one, and no limit per part rules out a second source.
+  claim if succeeds {
+    every p, part in result.parts {
+      result.part_limits[p]
+        == if part.max_suppliers is not none {
+          part.max_suppliers
+        } else if part.is_critical and limits.max_suppliers_per_part == 1 {
+          2
+        } else {
+          limits.max_suppliers_per_part
+        }
+    }
+  }
+
+  claim if succeeds {
+    every p, part in result.parts { not (part.is_critical and result.part_limits[p] == 1) }
+  }
+
   check_names(parts.map(part => part.name))
   check_names(suppliers.map(supplier => supplier.name))
 
@@ -81,9 +113,22 @@ pub fn Tender.new(
     }
   }
 
-  tender = Tender { parts, suppliers, source_share, limits }
+  for part in parts {
+    if part.is_critical and part.max_suppliers == 1 {
+      fail TenderError.critical_with_one_supplier(part.name)
+    }
+  }
+
+  part_limits = parts.map(part => limit_for(part, limits))
+  tender = Tender { parts, suppliers, source_share, limits, part_limits }
   if tender.worth() > i128(max_worth) * 10_000 { fail TenderError.too_large }
   tender
+}
+
+fn limit_for(part: Part, limits: Limits) -> SupplierLimit? {
+  if part.max_suppliers is some(own) { return own }
+  general = try limits.max_suppliers_per_part
+  if part.is_critical { max(2, general) } else { general }
 }
 
 // Names that differ only in case count as the same, so that nobody is her own second source.
@@ -170,6 +215,8 @@ pub type Policy =
   | supplier_cap(supplier: Size)
   | part_cap(part: Size)
   | second_source(part: Size)
+  | own_limit(part: Size)
+  | limit_per_part
   | smallest_share
 
 pub spec fn is_in_force(tender: Tender, policy: Policy) -> Bool {
@@ -181,6 +228,8 @@ pub spec fn is_in_force(tender: Tender, policy: Policy) -> Bool {
     :supplier_cap(s) => s < tender.suppliers.size and tender.suppliers[s].share_cap is not none
     :part_cap(p) => p < tender.parts.size and tender.parts[p].share_cap is not none
     :second_source(p) => p < tender.parts.size and tender.parts[p].is_critical
+    :own_limit(p) => p < tender.parts.size and tender.parts[p].max_suppliers is not none
+    :limit_per_part => tender.limits.max_suppliers_per_part is not none
     :smallest_share => tender.limits.smallest_share > 0
   }
 }
@@ -209,8 +258,10 @@ pub fn Tender.policies(self) -> List<Policy> {
 
     if part.share_cap is not none { policies.push(:part_cap(p)) }
     if part.is_critical { policies.push(:second_source(p)) }
+    if part.max_suppliers is not none { policies.push(:own_limit(p)) }
   }
 
+  if @limits.max_suppliers_per_part is not none { policies.push(:limit_per_part) }
   if @limits.smallest_share > 0 { policies.push(:smallest_share) }
   policies
 }
@@ -228,8 +279,8 @@ spec fn is_listed_up_to(
     is_passed = match policy {
       :contract(s, p) => s < supplier or (s == supplier and p < quote)
       :supplier_cap(s) => s < caps
-      :part_cap(p) | :second_source(p) => p < parts
-      :smallest_share => false
+      :part_cap(p) | :second_source(p) | :own_limit(p) => p < parts
+      :limit_per_part | :smallest_share => false
     }
 
     listed.count_of(policy) == (if is_passed and is_in_force(tender, policy) { 1 } else { 0 })
@@ -240,8 +291,14 @@ spec fn is_listed_up_to(
 // was.
 pub spec fn lifts_only(policies: [Policy], tender: Tender, relaxed: Tender) -> Bool {
   relaxed.source_share == tender.source_share
-    and relaxed.limits.smallest_share
-      == (if policies.has(:smallest_share) { 0 } else { tender.limits.smallest_share })
+    and relaxed.limits == Limits {
+      max_suppliers_per_part: if policies.has(:limit_per_part) {
+        none
+      } else {
+        tender.limits.max_suppliers_per_part
+      },
+      smallest_share: if policies.has(:smallest_share) { 0 } else { tender.limits.smallest_share },
+    }
     and relaxed.parts.size == tender.parts.size
     and relaxed.suppliers.size == tender.suppliers.size
     and (every p, part in tender.parts {
@@ -249,7 +306,13 @@ pub spec fn lifts_only(policies: [Policy], tender: Tender, relaxed: Tender) -> B
         ..part,
         is_critical: part.is_critical and not policies.has(:second_source(p)),
         share_cap: if policies.has(:part_cap(p)) { none } else { part.share_cap },
+        max_suppliers: if policies.has(:own_limit(p)) { none } else { part.max_suppliers },
       }
+    })
+    and (every p, part in tender.parts {
+      is_freed = policies.has(:own_limit(p))
+        or (policies.has(:limit_per_part) and part.max_suppliers is none)
+      relaxed.part_limits[p] == if is_freed { none } else { tender.part_limits[p] }
     })
     and (every s, supplier in tender.suppliers {
       identical(relaxed.suppliers[s], Supplier {
@@ -296,6 +359,14 @@ pub fn Tender.without(self, policies: [Policy]) -> Tender {
       :supplier_cap(s) => relaxed.suppliers[s].share_cap = none
       :part_cap(p) => relaxed.parts[p].share_cap = none
       :second_source(p) => relaxed.parts[p].is_critical = false
+      :own_limit(p) => {
+        relaxed.parts[p].max_suppliers = none
+        relaxed.part_limits[p] = none
+      }
+      :limit_per_part => {
+        relaxed.limits.max_suppliers_per_part = none
+        relaxed.part_limits = relaxed.parts.map(part => part.max_suppliers)
+      }
       :smallest_share => relaxed.limits.smallest_share = 0
     }
   }
@@ -307,6 +378,7 @@ data TenderFile {
   parts: List<Part>,
   suppliers: List<Supplier>,
   second_source_share: Percent = default_source_share,
+  max_suppliers_per_part: SupplierLimit? = none,
   smallest_share: Percent = 0,
 }
 
@@ -319,7 +391,11 @@ pub fn from_json(text: [u8]) -> Tender {
     fail TenderError.bad_quote(part, e)
   }
 
-  limits = Limits { smallest_share: file.smallest_share }
+  limits = Limits {
+    max_suppliers_per_part: file.max_suppliers_per_part,
+    smallest_share: file.smallest_share,
+  }
+
   Tender.new(file.parts, file.suppliers, file.second_source_share, limits)
 }
 

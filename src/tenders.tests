@@ -104,3 +104,28 @@ test "lifting a policy leaves the others as they were" (seed: u64) {
 
   expect tender.without(policies).policies().is_empty()
 }
+
+fn parts_with_limits(general: SupplierLimit?) -> Tender {
+  parts: List<Part> = [
+    Part { name: "plain", need: 1 },
+    Part { name: "critical", need: 1, is_critical: true },
+    Part { name: "higher", need: 1, is_critical: true, max_suppliers: 5 },
+    Part { name: "lower", need: 1, max_suppliers: 1 },
+  ]
+
+  Tender.new(parts, [], limits: Limits { max_suppliers_per_part: general })
+}
+
+test "a part's own limit replaces the general one, which lets a critical part have two" {
+  expect parts_with_limits(none).part_limits == [none, none, 5, 1]
+  expect parts_with_limits(1).part_limits == [1, 2, 5, 1]
+  expect parts_with_limits(3).part_limits == [3, 3, 5, 1]
+}
+
+test "lifting a limit frees just its own parts, and lifting a second source changes no limit" {
+  tender = parts_with_limits(1)
+  expect tender.without([:own_limit(2)]).part_limits == [1, 2, none, 1]
+  expect tender.without([:limit_per_part]).part_limits == [none, none, 5, 1]
+  expect tender.without([:second_source(1), :second_source(2)]).part_limits == [1, 2, 5, 1]
+  expect tender.without(tender.policies()).part_limits == [none, none, none, none]
+}
