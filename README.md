@@ -37,6 +37,7 @@ required, and an unknown field is refused. A refusal for a mistake inside a quot
 |-|-|-|
 | the file | **parts**, **suppliers** | Two lists |
 | | second_source_share | How much of a need makes a supplier count as a source. It's 10 by default |
+| | max_suppliers | The most suppliers that may get any order |
 | | max_suppliers_per_part | The most suppliers that may get any of one part. For a critical part, 1 means 2 |
 | | smallest_share | Each line that's ordered is at least this much of its part's need. It's 0 by default |
 | a part | **name**, **need** | |

@@ -64,6 +64,7 @@ pub type Breach =
   | below_smallest_share(supplier: Text, part: Text)
   | over_own_limit(part: Text)
   | over_limit_per_part(part: Text)
+  | over_limit_in_all
 
 pub spec fn is_within(cap: Percent?, amount: Int, of: Int) -> Bool {
   percent = cap else return true
@@ -159,14 +160,20 @@ spec fn allows(limit: SupplierLimit?, suppliers: Int) -> Bool {
 
 // Says that no more suppliers get something than the limits allow.
 pub spec fn keeps_supplier_limits(tender: Tender, units: Quantities) -> Bool {
-  every p, limit in tender.part_limits {
-    allows(limit, units.count(row => (row.get(p) else 0) > 0))
-  }
+  allows(tender.limits.max_suppliers, units.count(row => row.any(it => it > 0)))
+    and every p, limit in tender.part_limits {
+      allows(limit, units.count(row => (row.get(p) else 0) > 0))
+    }
 }
 
 fn check_supplier_limits(tender: Tender, units: Quantities) {
   proved require every row in units { row.size == tender.parts.size }
   claim succeeds == keeps_supplier_limits(tender, units)
+
+  if tender.limits.max_suppliers is some(most)
+      and units.count(row => row.any(it => it > 0)) > most {
+    fail Breach.over_limit_in_all
+  }
 
   for p, part in tender.parts {
     limit = tender.part_limits[p] else continue
@@ -188,6 +195,10 @@ pub spec fn is_lawful(tender: Tender, award: Award) -> Bool {
         and keeps_caps(tender, s, units_in(order))
         and has_no_small_line(tender, units_in(order))
     })
+    and allows(
+      tender.limits.max_suppliers,
+      award.orders.count(order => order.lines.any(line => line.units > 0)),
+    )
     and every p, limit in tender.part_limits {
       allows(limit, award.orders.count(order => units_of(order, p) > 0))
     }

@@ -63,6 +63,13 @@ test "even one unit counts toward a part's limit, and the refusal says which lim
   )
 }
 
+test "even one unit counts toward the limit in all, and an empty order doesn't" {
+  tender = limited(capped(), Limits { max_suppliers: 1 })
+  expect check(tender, [[0, 0], [1000, 100]]).is_complete()
+  expect check(tender, [[1, 0], [0, 100]]) fails :over_limit_in_all
+  expect check(limited(capped(), Limits { max_suppliers: 3 }), [[1000, 0], [0, 100]]).is_complete()
+}
+
 // Acme has a contract for a quarter of the seals, which comes to 26 of them.
 fn seals(need: Int = 101, source_share: Percent = 10) -> Tender {
   quote = Quote { price: 1, capacity: 500 }

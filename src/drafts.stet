@@ -80,12 +80,13 @@ pub type Draft {
   pub readonly needs: List<Need>,
   pub readonly accounts: List<Account>,
   pub readonly gaps: Gaps,
+  spare_accounts: Int,          // How many more suppliers the limit in all has room for.
   excess_lines: Int = 0,        // How far the parts are over their limits on suppliers.
   undo_log: List<(Size, Int)>,  // Each offer that has changed, with the units that it had.
 }
 
-// Returns a draft that orders nothing.
-pub fn Draft.new(tender: Tender) -> Draft {
+// Returns a draft that orders nothing. Given a panel, it has offers from those suppliers alone.
+pub fn Draft.new(tender: Tender, panel: List<Size>? = none) -> Draft {
   all_needs = tender.value_of_needs()
   var accounts = tender.suppliers.map(supplier => Account {
     supplier,
@@ -120,7 +121,7 @@ pub fn Draft.new(tender: Tender) -> Draft {
       if part.share_cap is some(cap) { most = min(most, share_rounded_down(part.need, cap)) }
       most -= most % quote.pack_size
       least = max(smallest, Int(quote.minimum_units)).round_up(quote.pack_size)
-      if least > most { continue }
+      if least > most or (panel is some(members) and not members.has(s)) { continue }
 
       need.offers.push(offers.size)
       accounts[s].offers.push(offers.size)
@@ -130,7 +131,8 @@ pub fn Draft.new(tender: Tender) -> Draft {
     needs.push(need)
   }
 
-  Draft { offers, needs, accounts, gaps, undo_log: [] }
+  spare_accounts = tender.limits.max_suppliers else Int.max_value()
+  Draft { offers, needs, accounts, gaps, spare_accounts, undo_log: [] }
 }
 
 // Orders this many units from an offer. They have to come from its `at_least` or `at_most`.
@@ -167,6 +169,7 @@ fn Draft.update_totals(edit self, at: Size, units: Int) {
 
   goods = offer.quote.goods(units)
   freight = offer.quote.freight_per_pack * (units / offer.quote.pack_size)
+  @spare_accounts -= Int(account.lines + new_lines > 0) - Int(account.lines > 0)
   account.lines += new_lines
   account.goods += goods - offer.goods
   account.line_freight += freight - offer.freight
@@ -179,10 +182,15 @@ fn Draft.update_totals(edit self, at: Size, units: Int) {
   offer.freight = freight
 }
 
-// An offer's own limits always hold, but a part's or a supplier's totals can be out of bounds for a
-// while.
+// False if the offer's supplier has no order, and the limit in all leaves no room for it.
+pub fn Draft.has_room_for(self, at: Size) -> Bool {
+  @spare_accounts > 0 or @accounts[@offers[at].supplier].lines > 0
+}
+
+// An offer's own limits always hold, but the totals can be out of bounds for a while.
 pub fn Draft.is_lawful(self) -> Bool {
-  @excess_lines == 0
+  @spare_accounts >= 0
+    and @excess_lines == 0
     and not @accounts.any(account => account.is_over_cap() or account.is_below_minimum())
 }
 

@@ -19,6 +19,7 @@ test "the running totals agree with the check after every change" (
         | :refused(_, :below_minimum_order)
         | :over_own_limit(_)
         | :over_limit_per_part(_)
+        | :over_limit_in_all
       expect not draft.is_lawful()
       continue
     }

@@ -402,6 +402,7 @@ test "a limit of 1 per part lets a critical part have two, even with that lifted
 test "a limit on suppliers has to be a whole number, 1 or more" with scenarios {
   limit = each("0", "-1", "1.5", `"2"`, "true")
   (field, input) = each(
+    ("max_suppliers", three_bids_for_gears(`"max_suppliers": ` + limit + ",")),
     ("max_suppliers_per_part", three_bids_for_gears(`"max_suppliers_per_part": ` + limit + ",")),
     ("parts[0].max_suppliers", three_bids_for_gears("", `, "max_suppliers": ` + limit)),
   )
@@ -417,4 +418,72 @@ test "a critical part whose own limit is 1 is refused by name" with scenarios {
     expect run_command("-", input: input)
       == refusal(`"Gear" is critical, so its max_suppliers can't be 1`)
   })
+}
+
+// Acme may be promised some of the pumps, and Cole some of the gears.
+fn three_bids_for_both(limit: Int, acmes_pumps: Int = 0, coles_gears: Int = 0) -> Text {
+  """
+    \{"max_suppliers": {limit},
+     "parts": [\{"name": "Gear", "need": 100}, \{"name": "Pump", "need": 100}],
+     "suppliers": [
+      \{"name": "Acme", "quotes": \{
+        "Gear": \{"price": 10, "capacity": 100},
+        "Pump": \{"price": 24, "capacity": 100, "promised_share": {acmes_pumps}}}},
+      \{"name": "Bell", "quotes": \{
+        "Gear": \{"price": 11, "capacity": 100},
+        "Pump": \{"price": 21, "capacity": 100}}},
+      \{"name": "Cole", "quotes": \{
+        "Gear": \{"price": 15, "capacity": 100, "promised_share": {coles_gears}},
+        "Pump": \{"price": 20, "capacity": 100}}}]}
+    """
+}
+
+test "the best single supplier needn't be one of the best two" with scenarios {
+  limit = each(2, 3, 1000)
+  with_tool(() => {
+    expect_report(three_bids_for_both(1), 0, [
+      "Bell 3,200.00 100.00%",
+      "Total 3,200.00",
+      "Limit on suppliers in all 200.00",
+      last_without_warning,
+    ])
+    expect_report(three_bids_for_both(limit), 0, [
+      "Acme 1,000.00 33.34%",
+      "Cole 2,000.00 66.67%",
+      "Total 3,000.00",
+      "Limit on suppliers in all 0.00",
+      warning,
+    ])
+  })
+}
+
+test "a supplier with a contract counts toward the limit, which never gives way" with scenarios {
+  with_tool(() => {
+    expect_report(three_bids_for_both(1, coles_gears: 10), 0, [
+      "Cole 3,500.00 100.00%",
+      "Total 3,500.00",
+      "Contract with Cole for Gear 300.00",
+      "Limit on suppliers in all 450.00",
+      "All of these together 500.00",
+      last_without_warning,
+    ])
+    expect_report(three_bids_for_both(1, acmes_pumps: 30, coles_gears: 10), 1, [
+      "Acme 3,400.00 100.00%",
+      "Total 3,400.00",
+      "Gear: the contract with Cole is short by 10 units",
+      "Contract with Cole for Gear 0.00",
+      warning,
+    ])
+  })
+}
+
+test "a limit of 1 in all leaves a critical part without a second source" with scenarios {
+  input = three_bids_for_gears(`"max_suppliers": 1,`, `, "critical": true`)
+  with_tool(() => expect_report(input, 1, [
+    "Cole 1,200.00 100.00%",
+    "Total 1,200.00",
+    "Gear: there's no second source",
+    "Limit on suppliers in all 150.00 missing sources +1",
+    warning,
+  ]))
 }

@@ -116,7 +116,7 @@ fn Mover.split_again(edit self, edit draft: Draft, at: Size, units: Int) {
   part = draft.offers[at].part
   @others.clear()
   for other in draft.needs[part].offers {
-    if other != at { @others.push(other) }
+    if other != at and draft.has_room_for(other) { @others.push(other) }
   }
 
   @rng.shuffle(edit @others)

@@ -4,6 +4,7 @@ import ./awards {
   Award, Gaps, Quantities, is_lawful, may_award, serves_every_part, states_every_gap, total_bill,
 }
 import ./moves { splits_tried }
+import ./panels
 import ./search
 import ./tenders { Policy, Tender, lifts_only }
 
@@ -37,7 +38,7 @@ fn Budget.search(edit self, tender: Tender, starts: [Quantities], steps: Size) -
   claim is_lawful(tender, result) and states_every_gap(tender, result)
   claim splits_tried() <= old @left - @left <= steps
 
-  found = search.find(tender, starts, steps, @seed)
+  found = panels.find(tender, starts, steps, @seed)
   @left -= found.steps_used
   @seed +%= 1
   found.award

@@ -144,6 +144,7 @@ fn describe(tender: Tender, policy: Policy) -> Text {
     :part_cap(p) => "Share cap for {tender.parts[p].name}"
     :second_source(p) => "Second source for {tender.parts[p].name}"
     :own_limit(p) => "Limit on suppliers for {tender.parts[p].name}"
+    :limit_in_all => "Limit on suppliers in all"
     :limit_per_part => "Limit on suppliers per part"
     :smallest_share => "Smallest share"
   }

@@ -71,6 +71,7 @@ pub fn limited_tender(seed: u64, part_count: Size, supplier_count: Size) -> Tend
   var rng = random.new(~seed), limits = Limits {}
   if rng.chance(0.5) { limits.smallest_share = percent(edit rng, 5, 70) }
   if rng.chance(0.5) { limits.max_suppliers_per_part = rng.between(1, 2) }
+  if rng.chance(0.6) { limits.max_suppliers = rng.between(1, supplier_count) }
   var parts = tender.parts
   for edit part in parts {
     if rng.chance(0.25) {

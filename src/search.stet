@@ -34,8 +34,15 @@ type Search {
 }
 
 // Returns the best award that it finds, which is no worse than any lawful one in `starts`. Those
-// that aren't lawful can still lend their split of a part.
-pub fn find(tender: Tender, starts: [Quantities], steps: Size, seed: u64) -> Found {
+// that aren't lawful can still lend their split of a part. Given a panel, it orders from those
+// suppliers alone, as if that were another rule.
+pub fn find(
+  tender: Tender,
+  starts: [Quantities],
+  steps: Size,
+  seed: u64,
+  panel: List<Size>? = none,
+) -> Found {
   claim awards.is_lawful(tender, result.award) and awards.states_every_gap(tender, result.award)
   claim splits_tried() <= result.steps_used <= steps
   claim terminates
@@ -51,7 +58,7 @@ pub fn find(tender: Tender, starts: [Quantities], steps: Size, seed: u64) -> Fou
   ]
   claim never uses Draft.copy_part except [borrow_split, Draft.copy_all]
 
-  var search = Search.new(tender, steps, seed)
+  var search = Search.new(tender, steps, seed, panel)
   units = search.run(starts)
   search.finish(tender, units)
 }
@@ -87,8 +94,8 @@ pub fn adjust(
   search.finish(tender, units)
 }
 
-fn Search.new(tender: Tender, steps: Size, seed: u64) -> Search {
-  draft = Draft.new(tender)
+fn Search.new(tender: Tender, steps: Size, seed: u64, panel: List<Size>? = none) -> Search {
+  draft = Draft.new(tender, panel)
   Search {
     focus: List.filled_by(draft.offers.size, at => at),
     draft,

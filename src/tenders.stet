@@ -17,6 +17,7 @@ Part is Json { is_critical as "critical" }
 
 // How finely an award may be split.
 pub data Limits {
+  max_suppliers: SupplierLimit? = none,  // At most this many suppliers get any order.
   max_suppliers_per_part: SupplierLimit? = none,  // For a critical part, 1 means 2.
   smallest_share: Percent = 0,  // Each line that's ordered is at least this much of its need.
 }
@@ -216,6 +217,7 @@ pub type Policy =
   | part_cap(part: Size)
   | second_source(part: Size)
   | own_limit(part: Size)
+  | limit_in_all
   | limit_per_part
   | smallest_share
 
@@ -229,6 +231,7 @@ pub spec fn is_in_force(tender: Tender, policy: Policy) -> Bool {
     :part_cap(p) => p < tender.parts.size and tender.parts[p].share_cap is not none
     :second_source(p) => p < tender.parts.size and tender.parts[p].is_critical
     :own_limit(p) => p < tender.parts.size and tender.parts[p].max_suppliers is not none
+    :limit_in_all => tender.limits.max_suppliers is not none
     :limit_per_part => tender.limits.max_suppliers_per_part is not none
     :smallest_share => tender.limits.smallest_share > 0
   }
@@ -261,6 +264,7 @@ pub fn Tender.policies(self) -> List<Policy> {
     if part.max_suppliers is not none { policies.push(:own_limit(p)) }
   }
 
+  if @limits.max_suppliers is not none { policies.push(:limit_in_all) }
   if @limits.max_suppliers_per_part is not none { policies.push(:limit_per_part) }
   if @limits.smallest_share > 0 { policies.push(:smallest_share) }
   policies
@@ -280,7 +284,7 @@ spec fn is_listed_up_to(
       :contract(s, p) => s < supplier or (s == supplier and p < quote)
       :supplier_cap(s) => s < caps
       :part_cap(p) | :second_source(p) | :own_limit(p) => p < parts
-      :limit_per_part | :smallest_share => false
+      :limit_in_all | :limit_per_part | :smallest_share => false
     }
 
     listed.count_of(policy) == (if is_passed and is_in_force(tender, policy) { 1 } else { 0 })
@@ -292,6 +296,7 @@ spec fn is_listed_up_to(
 pub spec fn lifts_only(policies: [Policy], tender: Tender, relaxed: Tender) -> Bool {
   relaxed.source_share == tender.source_share
     and relaxed.limits == Limits {
+      max_suppliers: if policies.has(:limit_in_all) { none } else { tender.limits.max_suppliers },
       max_suppliers_per_part: if policies.has(:limit_per_part) {
         none
       } else {
@@ -363,6 +368,7 @@ pub fn Tender.without(self, policies: [Policy]) -> Tender {
         relaxed.parts[p].max_suppliers = none
         relaxed.part_limits[p] = none
       }
+      :limit_in_all => relaxed.limits.max_suppliers = none
       :limit_per_part => {
         relaxed.limits.max_suppliers_per_part = none
         relaxed.part_limits = relaxed.parts.map(part => part.max_suppliers)
@@ -378,6 +384,7 @@ data TenderFile {
   parts: List<Part>,
   suppliers: List<Supplier>,
   second_source_share: Percent = default_source_share,
+  max_suppliers: SupplierLimit? = none,
   max_suppliers_per_part: SupplierLimit? = none,
   smallest_share: Percent = 0,
 }
@@ -392,6 +399,7 @@ pub fn from_json(text: [u8]) -> Tender {
   }
 
   limits = Limits {
+    max_suppliers: file.max_suppliers,
     max_suppliers_per_part: file.max_suppliers_per_part,
     smallest_share: file.smallest_share,
   }

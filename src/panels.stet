@@ -1,0 +1,116 @@
+// Chooses which suppliers to use, when the buyer limits how many she'll have in all.
+//
+// The search's small moves can't trade one large account for another. So each panel, which is as
+// many suppliers as the limit allows, gets a short search of its own. The best panels get longer
+// ones, and the winner gets what's left.
+import random { Rng }
+import ./awards { Award, Quantities }
+import ./moves { splits_tried }
+import ./search { Found }
+import ./tenders { Tender }
+
+const finalists = 8
+const least_steps_per_quote = 16  // A shorter search says little about a panel.
+
+// The positions of some suppliers, in order.
+type Panel = List<Size>
+
+data Entry { panel: Panel, award: Award }
+
+type Contest {
+  steps_left: Size,
+  rng: Rng,
+  entries: List<Entry> = [],  // The best comes first.
+  tried: Set<Panel> = Set(),
+}
+
+// Returns the best award that it finds, which is no worse than any lawful one in `starts`.
+pub fn find(tender: Tender, starts: [Quantities], steps: Size, seed: u64) -> Found {
+  claim awards.is_lawful(tender, result.award) and awards.states_every_gap(tender, result.award)
+  claim splits_tried() <= result.steps_used <= steps
+  claim terminates
+
+  size = tender.limits.max_suppliers else tender.suppliers.size
+  if size >= tender.suppliers.size { return search.find(tender, starts, steps, seed) }
+
+  var contest = Contest { steps_left: steps, rng: random.new(seed) }
+  first = if starts.is_empty() {
+    contest.search(tender.without([:limit_in_all]), none, [], steps / 32)
+  } else {
+    contest.search(tender, none, starts, 0)
+  }
+
+  swaps = size * (tender.suppliers.size - size)
+  least_steps = least_steps_per_quote * size * max(1, tender.parts.size)
+  heat = max(least_steps, steps / (8 * (swaps + 1)))
+  contest.enter(tender, largest_orders(first, size), first.quantities(), min(heat, steps / 4))
+  while contest.steps_left - heat >= steps / 2 {
+    (panel, start) = contest.next_panel(tender.suppliers.size) else break
+    contest.enter(tender, panel, start, heat)
+  }
+
+  var field = finalists
+  while field > 1 {
+    contest.run_round(tender, field, least_steps)
+    field /= 2
+  }
+
+  winner = contest.entries[0]
+  award =
+    contest.search(tender, winner.panel, [winner.award.quantities()] + starts, contest.steps_left)
+  Found { award, steps_used: steps - contest.steps_left }
+}
+
+// The suppliers with the largest orders in this award.
+fn largest_orders(award: Award, size: Size) -> Panel {
+  suppliers = List.filled_by(award.orders.size, s => Size(s))
+  ranked = suppliers.sorted_by(s => (not award.orders[s].is_placed(), -award.orders[s].goods))
+  ranked[..size].sorted()
+}
+
+fn Contest.search(
+  edit self,
+  tender: Tender,
+  panel: Panel?,
+  starts: [Quantities],
+  steps: Size,
+) -> Award {
+  found = search.find(tender, starts, steps, @rng.next(), panel)
+  @steps_left -= found.steps_used
+  found.award
+}
+
+fn Contest.enter(edit self, tender: Tender, panel: Panel, start: Quantities, steps: Size) {
+  award = @search(tender, panel, [start], steps)
+  @tried.add(panel)
+  @entries.push(Entry { panel, award })
+  @entries.sort_by(entry => entry.award.rank())
+}
+
+// Returns a new panel that has one supplier swapped in the best possible entry, with that entry's
+// award.
+fn Contest.next_panel(edit self, supplier_count: Size) -> (Panel, Quantities)? {
+  for entry in @entries {
+    swaps = entry.panel.size * supplier_count
+    start = @rng.below(swaps)
+    for k in 0..swaps {
+      swap = (start + k) % swaps
+      if entry.panel.has(swap / entry.panel.size) { continue }
+      var panel = copy entry.panel
+      panel[swap % entry.panel.size] = swap / entry.panel.size
+      panel.sort()
+      if not @tried.has(panel) { return (panel, entry.award.quantities()) }
+    }
+  }
+
+  none
+}
+
+fn Contest.run_round(edit self, tender: Tender, field: Size, least_steps: Size) {
+  @entries.truncate(field)
+  steps = @steps_left / (4 * field)
+  if steps < least_steps { return }
+  for entry in replace(edit @entries, []) {
+    @enter(tender, entry.panel, entry.award.quantities(), steps)
+  }
+}
