@@ -126,6 +126,19 @@ def needs_table(tender, orders):
     return rows
 
 
+def part_limit(tender, part):
+    general = tender.get("max_suppliers_per_part", math.inf)
+    return part.get("max_suppliers", 2 if general == 1 and part.get("critical") else general)
+
+
+def check_limits(tender, orders):
+    assert sum(map(bool, orders)) <= tender.get("max_suppliers", math.inf)
+    for part in tender["parts"]:
+        lines = [bought[part["name"]] for bought in orders if part["name"] in bought]
+        assert len(lines) <= part_limit(tender, part)
+        assert all(units * 100 >= part["need"] * tender.get("smallest_share", 0) for units in lines)
+
+
 def promised_units(part, quote):
     return math.ceil(Fraction(part["need"] * quote.get("promised_share", 0), 100))
 
@@ -165,6 +178,13 @@ def policies(tender):
             found[f"Share cap for {part['name']}"] = [(part, "share_cap")]
         if part.get("critical"):
             found[f"Second source for {part['name']}"] = [(part, "critical")]
+        if "max_suppliers" in part:
+            found[f"Limit on suppliers for {part['name']}"] = [(part, "max_suppliers")]
+    for name, field in [("Limit on suppliers in all", "max_suppliers"),
+                        ("Limit on suppliers per part", "max_suppliers_per_part"),
+                        ("Smallest share", "smallest_share")]:
+        if tender.get(field):
+            found[name] = [(tender, field)]
     if len(found) > 1:
         found["All of these together"] = sum(found.values(), [])
     return found
@@ -198,6 +218,7 @@ def audit(tender, steps, seed=0):
         orders.append(bought)
         totals.append(total)
 
+    check_limits(tender, orders)
     expected.append(("Totals", totals_table(tender, orders, totals)))
     expected.append(("Needs", needs_table(tender, orders)))
     lacking = [[line] for line in lacks(tender, orders)]
@@ -256,6 +277,17 @@ def with_decoys(seed):
                 "capacity": rng.choice([0, 1, 9, part["need"] // 2, (part["need"] + 1) // 2]),
                 "pack_size": rng.choice([1, 1, 5, 10]), "minimum_units": rng.choice([0, 5, 6])}
     return tender
+
+
+def with_limits(seed, tender):
+    """Sets about two thirds of the limits, and some parts' own."""
+    rng = random.Random(seed)
+    for part in tender["parts"]:
+        if rng.random() < 0.2:
+            part["max_suppliers"] = rng.randint(2 if part.get("critical") else 1, 4)
+    limits = {"max_suppliers": rng.randint(1, 7), "max_suppliers_per_part": rng.randint(1, 3),
+              "smallest_share": rng.choice([0, 0.01, 5, 12.5, 40, 100])}
+    return {**tender, **{field: limit for field, limit in limits.items() if rng.random() < 0.7}}
 
 
 def extremes():
@@ -324,6 +356,11 @@ if __name__ == "__main__":
     with open(os.path.join(os.path.dirname(__file__), "../examples/factory.json")) as example:
         audit(json.load(example), 100_000)
     audit(extremes(), 1_000_000)
+    audit({**with_limits(0, factory(1, 500)), "max_suppliers": 4}, 10_000_000)
+    for seed in range(60):
+        audit(with_limits(seed, factory(seed, 12)), 10 ** (seed % 6), seed)
+        audit(with_limits(seed, with_decoys(seed)), 10_000, seed)
+        audit(with_limits(seed, extremes()), 10_000, seed)
     gears = [7.13, 7.63, 8.13, 8.63, 9.13]
     check_tight_caps([20] * 5, 100, gears, [42.4, 42.9, 43.4, 43.9, 41.9], 5103)
     check_tight_caps([40, 30, 20, 10], 1000, gears, [42.4, 42.9, 43.4, 41.9], 50_330)
