@@ -4,13 +4,19 @@
 // many suppliers as the limit allows, gets a short search of its own. The best panels get longer
 // ones, and the winner gets what's left.
 import random { Rng }
-import ./awards { Award, Quantities }
+import ./awards { Award, Gaps, Quantities, Rank }
+import ./coverage { promised_units }
 import ./moves { splits_tried }
 import ./search { Found }
 import ./tenders { Tender }
 
 const finalists = 8
 const least_steps_per_quote = 16  // A shorter search says little about a panel.
+
+// A contest keeps this many of its best entries, which for six suppliers is all of them. It also
+// keeps a few of the others that would be best if there were no contracts.
+const best_entries = 20
+const other_entries = 12
 
 // The positions of some suppliers, in order.
 type Panel = List<Size>
@@ -40,10 +46,16 @@ pub fn find(tender: Tender, starts: [Quantities], steps: Size, seed: u64) -> Fou
     contest.search(tender, none, starts, 0)
   }
 
+  // Up to half of the budget goes on new panels, which is enough to try each swap four times over.
   swaps = size * (tender.suppliers.size - size)
   least_steps = least_steps_per_quote * size * max(1, tender.parts.size)
   heat = max(least_steps, steps / (8 * (swaps + 1)))
-  contest.enter(tender, largest_orders(first, size), first.quantities(), min(heat, steps / 4))
+  contest.enter(
+    tender,
+    main_suppliers(tender, first, size),
+    first.quantities(),
+    min(heat, steps / 4),
+  )
   while contest.steps_left - heat >= steps / 2 {
     (panel, start) = contest.next_panel(tender.suppliers.size) else break
     contest.enter(tender, panel, start, heat)
@@ -58,14 +70,17 @@ pub fn find(tender: Tender, starts: [Quantities], steps: Size, seed: u64) -> Fou
   winner = contest.entries[0]
   award =
     contest.search(tender, winner.panel, [winner.award.quantities()] + starts, contest.steps_left)
-  Found { award, steps_used: steps - contest.steps_left }
+  runners_up = contest.entries[1..].map(entry => entry.award.quantities()) + [first.quantities()]
+  Found { award, runners_up, steps_used: steps - contest.steps_left }
 }
 
-// The suppliers with the largest orders in this award.
-fn largest_orders(award: Award, size: Size) -> Panel {
-  suppliers = List.filled_by(award.orders.size, s => Size(s))
-  ranked = suppliers.sorted_by(s => (not award.orders[s].is_placed(), -award.orders[s].goods))
-  ranked[..size].sorted()
+// The suppliers that matter most to this award: by their contracts, and then by their orders.
+fn main_suppliers(tender: Tender, award: Award, size: Size) -> Panel {
+  promised =
+    tender.suppliers.map(supplier => tender.parts.sum(part => promised_units(supplier, part)))
+  var panel = List.filled_by(award.orders.size, s => Size(s))
+  panel.sort_by(s => (not award.orders[s].is_placed(), -promised[s], -award.orders[s].goods))
+  panel[..size].sorted()
 }
 
 fn Contest.search(
@@ -85,19 +100,28 @@ fn Contest.enter(edit self, tender: Tender, panel: Panel, start: Quantities, ste
   @tried.add(panel)
   @entries.push(Entry { panel, award })
   @entries.sort_by(entry => entry.award.rank())
+  if @entries.size > best_entries + other_entries {
+    @entries[best_entries..].sort_by(entry => rank_without_contracts(entry.award))
+    @entries.truncate(best_entries + other_entries)
+  }
 }
 
-// Returns a new panel that has one supplier swapped in the best possible entry, with that entry's
-// award.
+fn rank_without_contracts(award: Award) -> Rank {
+  Rank { gaps: Gaps { ..award.gaps(), owed: 0 }, cost: award.cost() }
+}
+
+// Swaps one supplier in the best entry for which that gives a new panel. Returns that panel, with
+// the entry's award to start from.
 fn Contest.next_panel(edit self, supplier_count: Size) -> (Panel, Quantities)? {
   for entry in @entries {
     swaps = entry.panel.size * supplier_count
     start = @rng.below(swaps)
     for k in 0..swaps {
       swap = (start + k) % swaps
-      if entry.panel.has(swap / entry.panel.size) { continue }
+      (seat, newcomer) = (swap % entry.panel.size, swap / entry.panel.size)
+      if entry.panel.has(newcomer) { continue }
       var panel = copy entry.panel
-      panel[swap % entry.panel.size] = swap / entry.panel.size
+      panel[seat] = newcomer
       panel.sort()
       if not @tried.has(panel) { return (panel, entry.award.quantities()) }
     }
@@ -106,11 +130,15 @@ fn Contest.next_panel(edit self, supplier_count: Size) -> (Panel, Quantities)? {
   none
 }
 
+// Shares a quarter of the steps that are left among the best few entries.
 fn Contest.run_round(edit self, tender: Tender, field: Size, least_steps: Size) {
-  @entries.truncate(field)
   steps = @steps_left / (4 * field)
   if steps < least_steps { return }
-  for entry in replace(edit @entries, []) {
-    @enter(tender, entry.panel, entry.award.quantities(), steps)
+  for edit entry in @entries[..min(field, @entries.size)] {
+    found = search.find(tender, [entry.award.quantities()], steps, @rng.next(), entry.panel)
+    @steps_left -= found.steps_used
+    entry.award = found.award
   }
+
+  @entries.sort_by(entry => entry.award.rank())
 }

@@ -5,7 +5,7 @@ import ./awards {
 }
 import ./moves { splits_tried }
 import ./panels
-import ./search
+import ./search { Found }
 import ./tenders { Policy, Tender, lifts_only }
 
 pub const default_steps = 20_000_000
@@ -31,17 +31,28 @@ pub data Plan {
 // The search for an award with some policies lifted.
 data Trial { lifted: List<Policy>, best: Quantities }
 
+// A policy may be all that keeps a supplier on the panel, or off it. A trial can be too short to
+// choose another, so it starts from the best of those that the first search tried.
+fn Trial.new(tender: Tender, lifted: [Policy], first: Found) -> Trial {
+  claim result.lifted == lifted
+  claim splits_tried() == 0
+
+  if first.runners_up.is_empty() { return Trial { lifted, best: first.award.quantities() } }
+  starts = [first.award.quantities()] + first.runners_up
+  Trial { lifted, best: search.find(tender.without(lifted), starts, 0, 0).award.quantities() }
+}
+
 type Budget { left: Size, seed: u64 }
 
-fn Budget.search(edit self, tender: Tender, starts: [Quantities], steps: Size) -> Award {
+fn Budget.search(edit self, tender: Tender, starts: [Quantities], steps: Size) -> Found {
   require steps <= @left
-  claim is_lawful(tender, result) and states_every_gap(tender, result)
+  claim is_lawful(tender, result.award) and states_every_gap(tender, result.award)
   claim splits_tried() <= old @left - @left <= steps
 
   found = panels.find(tender, starts, steps, @seed)
   @left -= found.steps_used
   @seed +%= 1
-  found.award
+  found
 }
 
 fn Budget.adjust(edit self, tender: Tender, award: Award, trial: Trial, steps: Size) -> Quantities {
@@ -80,12 +91,11 @@ pub fn make(tender: Tender, steps: Size = default_steps, seed: u64 = 0) -> Plan 
   policies = tender.policies()
   var budget = Budget { left: steps, seed }
   first_steps = if policies.is_empty() { steps } else { steps - steps / 5 * 3 }
-  var award = budget.search(tender, [], first_steps)
+  first = budget.search(tender, [], first_steps)
+  var award = first.award
 
-  var trials = policies.map(policy => Trial { lifted: [policy], best: award.quantities() })
-  if policies.size > 1 {
-    trials.push(Trial { lifted: policies, best: award.quantities() })
-  }
+  var trials = policies.map(policy => Trial.new(tender, [policy], first))
+  if policies.size > 1 { trials.push(Trial.new(tender, policies, first)) }
 
   for pass in 0..passes {
     award = run_pass(tender, award, edit trials, edit budget, budget.left / (passes + 1 - pass))
@@ -164,12 +174,13 @@ fn run_pass(
   var starts: List<Quantities> = [award.quantities()]
   for edit trial in trials {
     share = trial_steps / total_effort * effort(trial.lifted, trial_count)
-    found = budget.search(tender.without(trial.lifted), [trial.best, award.quantities()], share)
+    found =
+      budget.search(tender.without(trial.lifted), [trial.best, award.quantities()], share).award
     trial.best = found.quantities()
     starts.push(found.quantities())
   }
 
-  budget.search(tender, starts, budget.left - later_steps)
+  budget.search(tender, starts, budget.left - later_steps).award
 }
 
 // A pass may be too short to reach a policy's part, and what it gains for the award afterward hides
@@ -203,6 +214,8 @@ fn improves_on(award: Award, tender: Tender, units: Quantities) -> Bool {
 fn effort(lifted: [Policy], trial_count: Size) -> Int {
   if lifted is [:contract(_, _) | :part_cap(_) | :second_source(_) | :own_limit(_)] {
     1
+  } else if lifted is [:limit_in_all] {
+    3 * (3 + trial_count / 5)
   } else {
     3 + trial_count / 5
   }

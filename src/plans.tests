@@ -2,7 +2,7 @@ import random
 import ./amounts { Points, UnitMoney }
 import ./bids { Quote, Supplier }
 import ./samples { best_rank, limited_tender, small_tender }
-import ./tenders { Part }
+import ./tenders { Limits, Part }
 
 fn bidder(name: Str, quote: Quote) -> Supplier {
   Supplier { name, quotes: Map.of_pairs([("seal", quote)]) }
@@ -46,6 +46,24 @@ test "every policy is priced when there are many of them" {
   plan = make(Tender.new(parts, suppliers), 100_000)
   expect plan.award.cost() == 11_000
   expect plan.comparisons[..100].count(comparison => comparison.added_cost == 10) == 100
+}
+
+// The second sources come from supplier 2 at 5.00, and without its contract they could be had at
+// 2.00.
+test "a contract is charged with the supplier that it keeps out, however many policies there are" {
+  parts = List.filled_by(60, p => Part { name: "{p}", need: 100, is_critical: true })
+  var suppliers = List.filled_by(3, s => Supplier {
+    name: "supplier {s}",
+    quotes: Map.of(
+      parts,
+      part => (part.name, Quote { price: UnitMoney(1 + s * s), capacity: 100 }),
+    ),
+  })
+
+  suppliers[2].quotes["0"] = Quote { price: 5, capacity: 100, promised_share: 10 }
+  plan = make(Tender.new(parts, suppliers, limits: Limits { max_suppliers: 2 }), 200_000)
+  expect plan.award.cost() == 8400
+  expect plan.comparisons[0].lifted == [:contract(2, 0)] and plan.comparisons[0].added_cost == 1800
 }
 
 test "on a small tender, the award and each alternative are the best there are" {

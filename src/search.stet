@@ -10,7 +10,11 @@ import ./drafts { Account, Draft }
 import ./moves { Mover, borrow_split, splits_tried }
 import ./tenders { Policy, Tender }
 
-pub data Found { award: Award, steps_used: Size }
+pub data Found {
+  award: Award,
+  steps_used: Size,
+  runners_up: List<Quantities> = [],  // What it found with other choices of suppliers, if any.
+}
 
 const shortlist_size = 24
 const max_descents = 64  // Each one loads the whole award, which takes time but no steps.
@@ -27,6 +31,7 @@ type Search {
   draft: Draft,  // It's lawful between moves.
   mover: Mover,
   budget: Size,
+  panel: List<Size>,  // The suppliers that it may order from.
   aims: List<Aim>,
   focus: List<Size>,            // The offers that a move may start from.
   pull: F64 = 0.0,              // What each cent that's short of an aim is counted as.
@@ -101,6 +106,7 @@ fn Search.new(tender: Tender, steps: Size, seed: u64, panel: List<Size>? = none)
     draft,
     mover: Mover.new(seed, steps),
     budget: steps,
+    panel: panel else List.filled_by(tender.suppliers.size, s => Size(s)),
     aims: List.filled(tender.suppliers.size, Aim.none_in_particular),
   }
 }
@@ -198,7 +204,7 @@ fn Search.choose_aims(edit self) {
   }
 
   for _ in 0..@mover.rng.below(4) {
-    s = @mover.rng.below(@aims.size)
+    s = @panel[@mover.rng.below(@panel.size)]
     tiers = @draft.accounts[s].supplier.discounts
     choice = @mover.rng.below(tiers.size + 2)
     if choice <= tiers.size {
