@@ -1,8 +1,8 @@
-// Chooses which suppliers to use, when the buyer limits how many she'll have in all.
+// Chooses which suppliers to use, for a tender that has limits.
 //
-// The search's small moves can't trade one large account for another. So each panel, which is as
-// many suppliers as the limit allows, gets a short search of its own. The best panels get longer
-// ones, and the winner gets what's left.
+// The search's small moves seldom close a large account, or trade it for another. So each panel,
+// which is a set of suppliers that the limit in all allows, gets a short search of its own. The
+// best panels get longer ones, and the winner gets what's left.
 import random { Rng }
 import ./awards { Award, Gaps, Quantities, Rank }
 import ./coverage { promised_units }
@@ -13,8 +13,8 @@ import ./tenders { Tender }
 const finalists = 8
 const least_steps_per_quote = 16  // A shorter search says little about a panel.
 
-// A contest keeps this many of its best entries, which for six suppliers is all of them. It also
-// keeps a few of the others that would be best if there were no contracts.
+// A contest keeps this many of its best entries, and a few of the others that would be best if
+// there were no contracts.
 const best_entries = 20
 const other_entries = 12
 
@@ -24,6 +24,7 @@ type Panel = List<Size>
 data Entry { panel: Panel, award: Award }
 
 type Contest {
+  limit: Size,
   steps_left: Size,
   rng: Rng,
   entries: List<Entry> = [],  // The best comes first.
@@ -36,23 +37,22 @@ pub fn find(tender: Tender, starts: [Quantities], steps: Size, seed: u64) -> Fou
   claim splits_tried() <= result.steps_used <= steps
   claim terminates
 
-  size = tender.limits.max_suppliers else tender.suppliers.size
-  if size >= tender.suppliers.size { return search.find(tender, starts, steps, seed) }
-
-  var contest = Contest { steps_left: steps, rng: random.new(seed) }
+  limit = min(tender.limits.max_suppliers else Int.max_value(), tender.suppliers.size)
+  var contest = Contest { limit, steps_left: steps, rng: random.new(seed) }
   first = if starts.is_empty() {
     contest.search(tender.without([:limit_in_all]), none, [], steps / 32)
   } else {
     contest.search(tender, none, starts, 0)
   }
 
-  // Up to half of the budget goes on new panels, which is enough to try each swap four times over.
-  swaps = size * (tender.suppliers.size - size)
-  least_steps = least_steps_per_quote * size * max(1, tender.parts.size)
-  heat = max(least_steps, steps / (8 * (swaps + 1)))
+  // Up to half of the budget goes on new panels, which is enough to try each change three times.
+  size = min(limit, max(1, suppliers_of(first).size))
+  changes = (size + 1) * (tender.suppliers.size - size + 1)
+  least_steps = max(1, least_steps_per_quote * size * tender.parts.size)
+  heat = max(least_steps, steps / (6 * changes))
   contest.enter(
     tender,
-    main_suppliers(tender, first, size),
+    main_suppliers(tender, first, limit),
     first.quantities(),
     min(heat, steps / 4),
   )
@@ -72,6 +72,10 @@ pub fn find(tender: Tender, starts: [Quantities], steps: Size, seed: u64) -> Fou
     contest.search(tender, winner.panel, [winner.award.quantities()] + starts, contest.steps_left)
   runners_up = contest.entries[1..].map(entry => entry.award.quantities()) + [first.quantities()]
   Found { award, runners_up, steps_used: steps - contest.steps_left }
+}
+
+fn suppliers_of(award: Award) -> Panel {
+  List.filled_by(award.orders.size, s => Size(s)).filter(s => award.orders[s].is_placed())
 }
 
 // The suppliers that matter most to this award: by their contracts, and then by their orders.
@@ -110,20 +114,23 @@ fn rank_without_contracts(award: Award) -> Rank {
   Rank { gaps: Gaps { ..award.gaps(), owed: 0 }, cost: award.cost() }
 }
 
-// Swaps one supplier in the best entry for which that gives a new panel. Returns that panel, with
-// the entry's award to start from.
+// Adds, drops or swaps one supplier in the best entry for which that gives a new panel. Returns
+// that panel, with the entry's award to start from.
 fn Contest.next_panel(edit self, supplier_count: Size) -> (Panel, Quantities)? {
   for entry in @entries {
-    swaps = entry.panel.size * supplier_count
-    start = @rng.below(swaps)
-    for k in 0..swaps {
-      swap = (start + k) % swaps
-      (seat, newcomer) = (swap % entry.panel.size, swap / entry.panel.size)
-      if entry.panel.has(newcomer) { continue }
-      var panel = copy entry.panel
-      panel[seat] = newcomer
-      panel.sort()
-      if not @tried.has(panel) { return (panel, entry.award.quantities()) }
+    members = suppliers_of(entry.award)
+    changes = (members.size + 1) * (supplier_count + 1)
+    start = @rng.below(changes)
+    for k in 0..changes {
+      // Either of these may be one past the end, which means nobody.
+      change = (start + k) % changes
+      (leaver, newcomer) = (change / (supplier_count + 1), change % (supplier_count + 1))
+      if members.has(newcomer) { continue }
+      var panel = members.filter(s => s != members.get(leaver))
+      if newcomer < supplier_count { panel = (panel + [newcomer]).sorted() }
+      if 0 < panel.size <= @limit and not @tried.has(panel) {
+        return (panel, entry.award.quantities())
+      }
     }
   }
 

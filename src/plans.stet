@@ -42,14 +42,19 @@ fn Trial.new(tender: Tender, lifted: [Policy], first: Found) -> Trial {
   Trial { lifted, best: search.find(tender.without(lifted), starts, 0, 0).award.quantities() }
 }
 
-type Budget { left: Size, seed: u64 }
+type Budget { left: Size, seed: u64, tries_panels: Bool }
 
 fn Budget.search(edit self, tender: Tender, starts: [Quantities], steps: Size) -> Found {
   require steps <= @left
   claim is_lawful(tender, result.award) and states_every_gap(tender, result.award)
   claim splits_tried() <= old @left - @left <= steps
 
-  found = panels.find(tender, starts, steps, @seed)
+  found = if @tries_panels {
+    panels.find(tender, starts, steps, @seed)
+  } else {
+    search.find(tender, starts, steps, @seed)
+  }
+
   @left -= found.steps_used
   @seed +%= 1
   found
@@ -89,7 +94,7 @@ pub fn make(tender: Tender, steps: Size = default_steps, seed: u64 = 0) -> Plan 
   }
 
   policies = tender.policies()
-  var budget = Budget { left: steps, seed }
+  var budget = Budget { left: steps, seed, tries_panels: tender.has_limits() }
   first_steps = if policies.is_empty() { steps } else { steps - steps / 5 * 3 }
   first = budget.search(tender, [], first_steps)
   var award = first.award

@@ -210,6 +210,10 @@ pub fn Tender.value_of_needs(self) -> Int {
   @parts.sum(part => part.need * @unit_value(part))
 }
 
+pub fn Tender.has_limits(self) -> Bool {
+  @limits != Limits {} or @parts.any(part => part.max_suppliers is not none)
+}
+
 // A restriction that comes from the buyer's side, and so has a cost worth knowing.
 pub type Policy =
   | contract(supplier: Size, part: Size)
