@@ -31,7 +31,7 @@ type Search {
   draft: Draft,  // It's lawful between moves.
   mover: Mover,
   budget: Size,
-  panel: List<Size>,  // The suppliers that it may order from.
+  panel: List<Size>?,  // If there is one, it orders from these suppliers alone.
   aims: List<Aim>,
   focus: List<Size>,            // The offers that a move may start from.
   pull: F64 = 0.0,              // What each cent that's short of an aim is counted as.
@@ -106,7 +106,7 @@ fn Search.new(tender: Tender, steps: Size, seed: u64, panel: List<Size>? = none)
     draft,
     mover: Mover.new(seed, steps),
     budget: steps,
-    panel: panel else List.filled_by(tender.suppliers.size, s => Size(s)),
+    panel,
     aims: List.filled(tender.suppliers.size, Aim.none_in_particular),
   }
 }
@@ -203,8 +203,25 @@ fn Search.choose_aims(edit self) {
     }
   }
 
+  // A panel's search may have few rounds, so half of them choose all of its discounts anew.
+  if @panel is some(members) and @mover.one_in(2) {
+    for s in members {
+      account = @draft.accounts[s]
+      if account.lines == 0 { continue }
+      tiers = account.supplier.discounts
+      @aims[s] = aim_at(account, tiers.get(@mover.rng.below(tiers.size + 1))?.from else 0)
+    }
+
+    return
+  }
+
   for _ in 0..@mover.rng.below(4) {
-    s = @panel[@mover.rng.below(@panel.size)]
+    s = if @panel is some(members) {
+      members[@mover.rng.below(members.size)]
+    } else {
+      @mover.rng.below(@aims.size)
+    }
+
     tiers = @draft.accounts[s].supplier.discounts
     choice = @mover.rng.below(tiers.size + 2)
     if choice <= tiers.size {
