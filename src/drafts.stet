@@ -63,6 +63,9 @@ pub data Account {
 
 pub fn Account.is_over_cap(self) -> Bool { @value > @max_value }
 
+// How much it uses of the last twentieth of its cap. Room below that isn't scarce.
+pub fn Account.scarce_value(self) -> Int { max(0, @value - (@max_value - @max_value / 20)) }
+
 pub fn Account.is_below_minimum(self) -> Bool { @lines > 0 and @goods < @supplier.minimum_order }
 
 // The highest discount threshold that the goods reach, or 0.
@@ -192,6 +195,23 @@ pub fn Draft.is_lawful(self) -> Bool {
   @spare_accounts >= 0
     and @excess_lines == 0
     and not @accounts.any(account => account.is_over_cap() or account.is_below_minimum())
+}
+
+// The most units that each bit of extra room in a supplier's cap could cover. It's 0 if no cap is
+// in the way of a need.
+pub fn Draft.cover_rate(self) -> F64 {
+  var best = 0.0
+  for offer in @offers {
+    need = @needs[offer.part]
+    account = @accounts[offer.supplier]
+    if offer.units == 0 and need.lines >= need.max_lines { continue }
+    added = offer.at_least(offer.units + 1) - offer.units
+    if added > 0 and added * need.unit_value > account.max_value - account.value {
+      best = max(best, F64(min(added, need.shortage())) / F64(added * need.unit_value))
+    }
+  }
+
+  best
 }
 
 pub fn Draft.rank(self) -> Rank {

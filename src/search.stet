@@ -173,12 +173,21 @@ fn Search.run_round(edit self) {
   contenders = min(2 + @mover.steps_left / (1 + @budget / 8), @shortlist.size)
   parent = @choose_entry(contenders)
   @draft.copy_all(@shortlist[parent].units)
-  @choose_aims()
+
+  // A few suppliers' caps often can't stretch to every need. Later rounds are left for the cost.
+  is_for_cover = @panel is not none and @mover.steps_left > @budget / 2 and @mover.one_in(2)
+  cover_rate = if is_for_cover { @draft.cover_rate() } else { 0.0 }
+  if cover_rate == 0.0 { @choose_aims() }
   @draft.keep()
 
   steps = @round_steps()
   heat = 0.1 * F64(0.01).pow(@mover.rng.float())
-  @anneal(steps / 2, heat)
+  if cover_rate == 0.0 {
+    @anneal(steps / 2, heat)
+  } else {
+    @anneal_cover(2 * steps, heat, cover_rate * (0.4 + 0.8 * @mover.rng.float()))
+  }
+
   @aims.fill(:none_in_particular)
   @anneal(steps / 4, heat / 8.0)
   @anneal(steps / 4 + 1, 0.0)
@@ -284,6 +293,41 @@ fn Search.anneal(edit self, steps: Int, heat: F64) {
       @draft.undo()
     }
   }
+}
+
+// Where caps leave needs uncovered, `anneal` sticks at the first award that fills them. This may
+// uncover some units to make room for more, and counts each bit of room as `rate` units.
+fn Search.anneal_cover(edit self, steps: Int, heat: F64, rate: F64) {
+  claim splits_tried() <= old @mover.steps_left - @mover.steps_left
+
+  end = max(0, @mover.steps_left - steps)
+  while @mover.steps_left > end {
+    (gaps, score) = (@draft.gaps, @cover_score(rate))
+    @mover.propose(edit @draft, @focus[@mover.rng.below(@focus.size)])
+    if not @draft.is_lawful() or @draft.gaps.owed > gaps.owed {
+      @draft.undo()
+      continue
+    }
+
+    time_left = F64(@mover.steps_left - end) / F64(steps)
+    temperature = heat * time_left * time_left * F64(gaps.uncovered) / 100.0
+    rise = @cover_score(rate) - score
+    if @draft.gaps.owed < gaps.owed or rise <= -temperature * @mover.rng.float().ln() {
+      @draft.keep()
+    } else {
+      @draft.undo()
+    }
+  }
+}
+
+// Cost counts for a fifth as much as room, since it's hard to win back once the caps are full.
+fn Search.cover_score(self, rate: F64) -> F64 {
+  var used = 0.0
+  for account in @draft.accounts {
+    used += F64(account.scarce_value()) + 0.2 * 100.0 * F64(account.bill.units)
+  }
+
+  F64(@draft.gaps.uncovered) + rate * used
 }
 
 fn Search.shape(self) -> Shape {
