@@ -37,6 +37,11 @@ pub fn find(tender: Tender, starts: [Quantities], steps: Size, seed: u64) -> Fou
   claim splits_tried() <= result.steps_used <= steps
   claim terminates
 
+  // Setting up a contest takes time, which a policy's short search would get nothing for.
+  if not starts.is_empty() and steps < 4 * least_steps_per_quote * tender.parts.size {
+    return search.find(tender, starts, steps, seed)
+  }
+
   limit = min(tender.limits.max_suppliers else Int.max_value(), tender.suppliers.size)
   var contest = Contest { limit, steps_left: steps, rng: random.new(seed) }
   first = if starts.is_empty() {
@@ -56,13 +61,17 @@ pub fn find(tender: Tender, starts: [Quantities], steps: Size, seed: u64) -> Fou
     first.quantities(),
     min(heat, steps / 4),
   )
-  while contest.steps_left - heat >= steps / 2 {
+  for _ in 0..(contest.steps_left - steps / 2) / heat {
+    invariant splits_tried() <= steps - contest.steps_left
+
     (panel, start) = contest.next_panel(tender.suppliers.size) else break
     contest.enter(tender, panel, start, heat)
   }
 
   var field = finalists
   while field > 1 {
+    invariant splits_tried() <= steps - contest.steps_left
+
     contest.run_round(tender, field, least_steps)
     field /= 2
   }
@@ -94,12 +103,18 @@ fn Contest.search(
   starts: [Quantities],
   steps: Size,
 ) -> Award {
+  require steps <= @steps_left
+  claim awards.is_lawful(tender, result) and awards.states_every_gap(tender, result)
+  claim splits_tried() <= old @steps_left - @steps_left
+
   found = search.find(tender, starts, steps, @rng.next(), panel)
   @steps_left -= found.steps_used
   found.award
 }
 
 fn Contest.enter(edit self, tender: Tender, panel: Panel, start: Quantities, steps: Size) {
+  claim splits_tried() <= old @steps_left - @steps_left
+
   award = @search(tender, panel, [start], steps)
   @tried.add(panel)
   @entries.push(Entry { panel, award })
@@ -139,12 +154,13 @@ fn Contest.next_panel(edit self, supplier_count: Size) -> (Panel, Quantities)? {
 
 // Shares a quarter of the steps that are left among the best few entries.
 fn Contest.run_round(edit self, tender: Tender, field: Size, least_steps: Size) {
+  claim splits_tried() <= old @steps_left - @steps_left
+
   steps = @steps_left / (4 * field)
   if steps < least_steps { return }
-  for edit entry in @entries[..min(field, @entries.size)] {
-    found = search.find(tender, [entry.award.quantities()], steps, @rng.next(), entry.panel)
-    @steps_left -= found.steps_used
-    entry.award = found.award
+  for at in 0..min(field, @entries.size) {
+    entry = @entries[at]
+    @entries[at].award = @search(tender, entry.panel, [entry.award.quantities()], steps)
   }
 
   @entries.sort_by(entry => entry.award.rank())

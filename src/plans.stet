@@ -35,7 +35,7 @@ data Trial { lifted: List<Policy>, best: Quantities }
 // choose another, so it starts from the best of those that the first search tried.
 fn Trial.new(tender: Tender, lifted: [Policy], first: Found) -> Trial {
   claim result.lifted == lifted
-  claim splits_tried() == 0
+  claim if succeeds { splits_tried() == 0 }
 
   if first.runners_up.is_empty() { return Trial { lifted, best: first.award.quantities() } }
   starts = [first.award.quantities()] + first.runners_up
