@@ -4,10 +4,11 @@
 // which is a set of suppliers that the limit in all allows, gets a short search of its own. The
 // best panels get longer ones, and the winner gets what's left.
 import random { Rng }
-import ./awards { Award, Gaps, Quantities, Rank }
+import ./awards { Award, Quantities }
 import ./coverage { promised_units }
 import ./moves { splits_tried }
 import ./search { Found }
+import ./splits { split_among }
 import ./tenders { Tender }
 
 const finalists = 8
@@ -25,6 +26,7 @@ data Entry { panel: Panel, award: Award }
 
 type Contest {
   limit: Size,
+  unit_values: List<Int>,
   steps_left: Size,
   rng: Rng,
   entries: List<Entry> = [],  // The best comes first.
@@ -43,7 +45,8 @@ pub fn find(tender: Tender, starts: [Quantities], steps: Size, seed: u64) -> Fou
   }
 
   limit = min(tender.limits.max_suppliers else Int.max_value(), tender.suppliers.size)
-  var contest = Contest { limit, steps_left: steps, rng: random.new(seed) }
+  unit_values = tender.parts.map(part => tender.unit_value(part))
+  var contest = Contest { limit, unit_values, steps_left: steps, rng: random.new(seed) }
   first = if starts.is_empty() {
     contest.search(tender.without([:limit_in_all]), none, [], steps / 32)
   } else {
@@ -79,7 +82,9 @@ pub fn find(tender: Tender, starts: [Quantities], steps: Size, seed: u64) -> Fou
   winner = contest.entries[0]
   award =
     contest.search(tender, winner.panel, [winner.award.quantities()] + starts, contest.steps_left)
-  runners_up = contest.entries[1..].map(entry => entry.award.quantities()) + [first.quantities()]
+  runners_up = contest.entries[1..].map(entry => entry.award.quantities())
+    + [first.quantities()]
+    + contest.entries.filter_map(entry => split_among(tender, entry.panel))
   Found { award, runners_up, steps_used: steps - contest.steps_left }
 }
 
@@ -120,13 +125,17 @@ fn Contest.enter(edit self, tender: Tender, panel: Panel, start: Quantities, ste
   @entries.push(Entry { panel, award })
   @entries.sort_by(entry => entry.award.rank())
   if @entries.size > best_entries + other_entries {
-    @entries[best_entries..].sort_by(entry => rank_without_contracts(entry.award))
+    @entries[best_entries..].sort_by(entry => full_cost(entry.award, @unit_values))
     @entries.truncate(best_entries + other_entries)
   }
 }
 
-fn rank_without_contracts(award: Award) -> Rank {
-  Rank { gaps: Gaps { ..award.gaps(), owed: 0 }, cost: award.cost() }
+// What the award would cost if its uncovered units were bought at twice their value, in hundredths
+// of a cent.
+fn full_cost(award: Award, unit_values: [Int]) -> Int {
+  var cost = 100 * award.cost().units
+  for p, part in award.coverage { cost += 2 * part.uncovered * unit_values[p] }
+  cost
 }
 
 // Adds, drops or swaps one supplier in the best entry for which that gives a new panel. Returns
@@ -158,6 +167,12 @@ fn Contest.run_round(edit self, tender: Tender, field: Size, least_steps: Size) 
 
   steps = @steps_left / (4 * field)
   if steps < least_steps { return }
+
+  // Under tight caps, it's luck which short search covers the last units. So half of the places go
+  // to the entries that would be cheapest if they did.
+  @entries[min(field / 2, @entries.size)..].sort_by(
+    entry => (entry.award.gaps().owed, full_cost(entry.award, @unit_values))
+  )
   for at in 0..min(field, @entries.size) {
     entry = @entries[at]
     @entries[at].award = @search(tender, entry.panel, [entry.award.quantities()], steps)

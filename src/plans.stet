@@ -1,11 +1,12 @@
 // The library's entry point: finds an award for a tender, and what each policy adds to its cost.
-import ./amounts { Money, whole }
+import ./amounts { Money }
 import ./awards {
   Award, Gaps, Quantities, is_lawful, may_award, serves_every_part, states_every_gap, total_bill,
 }
 import ./moves { splits_tried }
 import ./panels
 import ./search { Found }
+import ./splits { is_split_by_caps, split_by_caps }
 import ./tenders { Policy, Tender, lifts_only }
 
 pub const default_steps = 20_000_000
@@ -106,7 +107,8 @@ pub fn make(tender: Tender, steps: Size = default_steps, seed: u64 = 0) -> Plan 
     award = run_pass(tender, award, edit trials, edit budget, budget.left / (passes + 1 - pass))
   }
 
-  // The split comes last, since a search that started from it would have no slack to move in.
+  // The splits come last, since a search that started from one would have no slack to move in.
+  for units in first.runners_up { award = better_of(tender, award, units) }
   split = split_by_caps(tender)
   if split is some(units) { award = better_of(tender, award, units) }
   adjust_trials(tender, award, edit trials, edit budget)
@@ -119,30 +121,6 @@ pub fn make(tender: Tender, steps: Size = default_steps, seed: u64 = 0) -> Plan 
   }
 
   Plan { award, comparisons, steps_used: steps - budget.left }
-}
-
-// Says that the caps add up to 100%, and that each supplier gets exactly its cap's share of every
-// need. One that has no cap gets nothing.
-pub spec fn is_split_by_caps(tender: Tender, units: Quantities) -> Bool {
-  tender.suppliers.sum(supplier => supplier.share_cap?.units else 0) == 10_000
-    and units.size == tender.suppliers.size
-    and every s, supplier in tender.suppliers {
-      units[s].size == tender.parts.size and every p, part in tender.parts {
-        units[s][p] * 10_000 == part.need * (supplier.share_cap?.units else 0)
-      }
-    }
-}
-
-// Such caps leave no slack, so the search seldom finds a way to cover every need within them.
-fn split_by_caps(tender: Tender) -> Quantities? {
-  claim every units: Quantities {
-    if is_split_by_caps(tender, units) { result == units }
-  }
-
-  caps = tender.suppliers.map(supplier => supplier.share_cap?.units else 0)
-  if caps.sum() != whole { return none }
-  if caps.any(cap => tender.parts.any(part => part.need * cap % whole != 0)) { return none }
-  caps.map(cap => tender.parts.map(part => part.need * cap / whole))
 }
 
 // Returns the award for these quantities if they're lawful and better, and otherwise `award`.

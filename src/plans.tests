@@ -143,6 +143,22 @@ test "caps that add up to 100% never give a worse award than the split by caps" 
   }
 }
 
+// No unit is cheap enough to fill the last of a cap, so only an even split covers both needs.
+test "a panel whose caps add up to 100% leaves no need uncovered" {
+  parts: List<Part> = [Part { name: "gear", need: 1000 }, Part { name: "pump", need: 1000 }]
+  suppliers = List.filled_by(6, s => Supplier {
+    name: "{s}",
+    share_cap: 25,
+    quotes: Map.of_pairs([
+      ("gear", Quote { price: UnitMoney.units(71_313 + 5000 * s), capacity: 1000 }),
+      ("pump", Quote { price: UnitMoney.units(424_007 - 1000 * s), capacity: 1000 }),
+    ]),
+  })
+
+  award = make(Tender.new(parts, suppliers, limits: Limits { max_suppliers: 4 }), 100_000).award
+  expect award.is_complete() and award.cost() <= 50_132.04
+}
+
 test "a tender with no parts, or no suppliers, gets an empty award" {
   expect make(Tender.new([], [])).award.is_complete()
   unwanted = Tender.new([Part { name: "seal", need: 5, is_critical: true }], [])

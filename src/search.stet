@@ -13,7 +13,8 @@ import ./tenders { Policy, Tender }
 pub data Found {
   award: Award,
   steps_used: Size,
-  runners_up: List<Quantities> = [],  // What it found with other choices of suppliers, if any.
+  // Awards for other choices of suppliers. They needn't be lawful.
+  runners_up: List<Quantities> = [],
 }
 
 const shortlist_size = 24
