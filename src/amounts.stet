@@ -23,7 +23,8 @@ pub fn share_rounded_down(amount: Int, share: Percent) -> Int {
   require amount >= 0
   claim result * 10_000 <= amount * share.units < (result + 1) * 10_000
 
-  amount.mul_div(share.units, whole, :floor) else never
+  // The search does this for every change, and dividing by a constant is faster than `mul_div`.
+  amount / whole * share.units + amount % whole * share.units / whole
 }
 
 // Rounds up, as a promise does.

@@ -167,13 +167,15 @@ fn Draft.update_totals(edit self, at: Size, units: Int) {
   need.sources = sources
 
   new_lines = Int(units > 0) - Int(offer.units > 0)
-  @excess_lines += max(need.lines + new_lines, need.max_lines) - max(need.lines, need.max_lines)
-  need.lines += new_lines
+  if new_lines != 0 {
+    @excess_lines += max(need.lines + new_lines, need.max_lines) - max(need.lines, need.max_lines)
+    @spare_accounts -= Int(account.lines + new_lines > 0) - Int(account.lines > 0)
+    need.lines += new_lines
+    account.lines += new_lines
+  }
 
   goods = offer.quote.goods(units)
   freight = offer.quote.freight_per_pack * (units / offer.quote.pack_size)
-  @spare_accounts -= Int(account.lines + new_lines > 0) - Int(account.lines > 0)
-  account.lines += new_lines
   account.goods += goods - offer.goods
   account.line_freight += freight - offer.freight
   account.value += (units - offer.units) * need.unit_value
