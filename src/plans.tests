@@ -143,6 +143,32 @@ test "caps that add up to 100% never give a worse award than the split by caps" 
   }
 }
 
+test "a split by caps that breaks a limit isn't awarded, but counts toward that limit's cost" {
+  limits = each(
+    Limits { max_suppliers: 1 },
+    Limits { max_suppliers_per_part: 1 },
+    Limits { smallest_share: 41 },
+  )
+  quote = Quote { price: 1, capacity: 100 }
+  suppliers = [("Acme", 60), ("Bell", 40)].map(((name, cap)) => Supplier {
+    ..bidder(name, quote),
+    share_cap: Points(cap),
+  })
+
+  tender = Tender.new([Part { name: "seal", need: 100 }], suppliers, limits: limits)
+  expect make(tender, 5000).award.quantities() == [[60], [0]]
+  expect make(tender, 0).comparisons[2].alternative.quantities() == [[60], [40]]
+}
+
+test "limits on a tender with no parts, or no suppliers, leave its award empty" {
+  limits = Limits { max_suppliers: 1, max_suppliers_per_part: 1, smallest_share: 100 }
+  idle = Supplier { name: "Acme", quotes: Map() }
+  expect make(Tender.new([], [], limits: limits)).award.is_complete()
+  expect make(Tender.new([], [idle], limits: limits)).award.is_complete()
+  unwanted = Tender.new([Part { name: "seal", need: 5 }], [], limits: limits)
+  expect make(unwanted).award.gaps() == Gaps { uncovered: 5 }
+}
+
 // No unit is cheap enough to fill the last of a cap, so only an even split covers both needs.
 test "a panel whose caps add up to 100% leaves no need uncovered" {
   parts: List<Part> = [Part { name: "gear", need: 1000 }, Part { name: "pump", need: 1000 }]

@@ -1,6 +1,7 @@
-import ./amounts { Charge, Percent, Points, Units }
+import ./amounts { Charge, Percent, Points, SupplierLimit, Units }
 import ./bids { Discount, Quote, Supplier }
-import ./tenders { Part }
+import ./samples
+import ./tenders { Limits, Part }
 
 fn report_of(tender_json: Str) -> Text {
   tender = tenders.from_json(tender_json)
@@ -125,6 +126,7 @@ test "any tender that's accepted gets a report" (
   needs: [(Units, Bool, Percent?); 2],
   terms: [(Quote, Quote, Charge, Charge, Discount, Percent?); 2],
   source_share: Percent,
+  limits: Limits,
 ) {
   var parts = List<Part>(), suppliers = List<Supplier>()
   for p, (need, is_critical, share_cap) in needs {
@@ -143,6 +145,42 @@ test "any tender that's accepted gets a report" (
     })
   }
 
-  tender = Tender.new(parts, suppliers, source_share) catch :too_large { return }
+  tender = Tender.new(parts, suppliers, source_share, each(Limits {}, limits)) catch :too_large {
+    return
+  }
+
   expect text(tender, plans.make(tender, 2000)).contains("Totals")
+}
+
+test "any limits get a report, with their rows last and in order" (
+  seed: u64,
+  own: SupplierLimit,
+  in_all: SupplierLimit,
+  per_part: SupplierLimit,
+  smallest_share: Percent,
+) {
+  sample = samples.small_tender(seed, 2, 3)
+  parts: List<Part> = [
+    Part { name: "seal", need: 9, is_critical: true, share_cap: 90, max_suppliers: max(2, own) },
+    Part { name: "gear", need: 9, max_suppliers: own },
+  ]
+
+  quotes = Map.of(parts, part => (part.name, Quote { price: 10, capacity: 9 }))
+  suppliers = sample.suppliers.map(supplier => Supplier { ..supplier, quotes, share_cap: none })
+  limits = Limits { max_suppliers: in_all, max_suppliers_per_part: per_part, smallest_share }
+  tender = Tender.new(parts, suppliers, limits: limits)
+  table_text = try text(tender, plans.make(tender, 2000)).cut_text("Adds about\n").1
+  names = table_text.cut_text("\n\n").0.lines().map(line => copy line.trim().cut_text("  ").0)
+  expected: List<Text> = [
+    "Share cap for seal",
+    "Second source for seal",
+    "Limit on suppliers for seal",
+    "Limit on suppliers for gear",
+    "Limit on suppliers in all",
+    "Limit on suppliers per part",
+    "Smallest share",
+    "All of these together",
+  ]
+
+  expect names == expected.filter(name => name != "Smallest share" or smallest_share > 0)
 }
