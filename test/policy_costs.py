@@ -105,7 +105,7 @@ def gaps(tender, orders):
     owed = uncovered = missing = 0
     for part in tender["parts"]:
         units = [bought.get(part["name"], 0) for bought in orders]
-        owed += sum(max(0, promised_units(part, supplier["quotes"][part["name"]]) - given)
+        owed += sum(max(0, promised_units(part, supplier["quotes"].get(part["name"], {})) - given)
                     for supplier, given in zip(tender["suppliers"], units))
         uncovered += max(0, part["need"] - sum(units))
         if part.get("critical"):
