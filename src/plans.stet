@@ -45,12 +45,18 @@ fn Trial.new(tender: Tender, lifted: [Policy], first: Found) -> Trial {
 
 type Budget { left: Size, seed: u64, tries_panels: Bool }
 
-fn Budget.search(edit self, tender: Tender, starts: [Quantities], steps: Size) -> Found {
+fn Budget.search(
+  edit self,
+  tender: Tender,
+  starts: [Quantities],
+  steps: Size,
+  is_plain: Bool = false,
+) -> Found {
   require steps <= @left
   claim is_lawful(tender, result.award) and states_every_gap(tender, result.award)
   claim splits_tried() <= old @left - @left <= steps
 
-  found = if @tries_panels {
+  found = if @tries_panels and not is_plain {
     panels.find(tender, starts, steps, @seed)
   } else {
     search.find(tender, starts, steps, @seed)
@@ -104,7 +110,8 @@ pub fn make(tender: Tender, steps: Size = default_steps, seed: u64 = 0) -> Plan 
   if policies.size > 1 { trials.push(Trial.new(tender, policies, first)) }
 
   for pass in 0..passes {
-    award = run_pass(tender, award, edit trials, edit budget, budget.left / (passes + 1 - pass))
+    award =
+      run_pass(tender, award, edit trials, edit budget, budget.left / (passes + 1 - pass), pass)
   }
 
   // The splits come last, since a search that started from one would have no slack to move in.
@@ -144,6 +151,7 @@ fn run_pass(
   edit trials: List<Trial>,
   edit budget: Budget,
   steps: Size,
+  pass: Int,
 ) -> Award {
   claim is_lawful(tender, result) and states_every_gap(tender, result)
   claim splits_tried() <= old budget.left - budget.left
@@ -157,8 +165,11 @@ fn run_pass(
   var starts: List<Quantities> = [award.quantities()]
   for edit trial in trials {
     share = trial_steps / total_effort * effort(trial.lifted, trial_count)
-    found =
-      budget.search(tender.without(trial.lifted), [trial.best, award.quantities()], share).award
+
+    // A contest's short searches seldom open one more account, which is what lifting this allows.
+    is_plain = trial.lifted is [:limit_in_all] and pass > 0
+    relaxed = tender.without(trial.lifted)
+    found = budget.search(relaxed, [trial.best, award.quantities()], share, is_plain).award
     trial.best = found.quantities()
     starts.push(found.quantities())
   }
