@@ -58,6 +58,13 @@ required, and an unknown field is refused. A refusal for a mistake inside a quot
 "Goods" means their cost after price breaks, and before the discount and freight. [NOTES.md](NOTES.md)
 says what gives way when policies conflict.
 
+### Limits on how finely it's split
+The two `max_suppliers` fields, `max_suppliers_per_part` and `smallest_share` are the *limits*. A limit
+on suppliers is a whole number, 1 or more, and even one unit makes a supplier count. Like a cap, a limit
+never gives way, and the report states whatever it leaves short. Each has a row in the policies' table.
+With `"max_suppliers": 3`, `"max_suppliers_per_part": 2` and `"smallest_share": 10`, the example costs
+188,839.25, and "Limit on suppliers in all" adds 2,817.45 of that.
+
 ### A part's value
 A supplier's cap, and "Share of needs" in the report, add up different parts by their values:
 - A quote offers its capacity, rounded down to whole packs. It's ignored if that's zero, or below its
@@ -67,10 +74,10 @@ A supplier's cap, and "Share of needs" in the report, add up different parts by 
   less than the need, half of what they offer is used in its place.
 - A part with no such quote has a value of zero.
 
-Nothing else affects a value, so lifting a policy never changes one. The rule has two limits. **The
-share isn't one of money spent**, so a supplier may get more of your spending than its cap. And a quote
-still counts if only a cap or its supplier's minimum order keeps it out, so a low quote of that kind
-for half of the need does lower the part's value.
+Nothing else affects a value, so no limit changes one, and nor does lifting a policy. The rule has two
+weaknesses. **The share isn't one of money spent**, so a supplier may get more of your spending than
+its cap. And a quote still counts if only a cap, a limit or its supplier's minimum order keeps it out,
+so a low quote of that kind for half of the need does lower the part's value.
 
 ## How far to trust the figures
 The search doesn't promise the cheapest award, or that a gap can't be closed. If one surprises you,
@@ -80,9 +87,9 @@ policies' searches too.
 Suppliers' caps that add up to exactly 100% leave no slack. So the award is also compared with the
 *split by caps*, which gives each capped supplier exactly its cap's share of every need, and the better
 one is kept. That helps only if you could place that split: every share has to be a whole number of
-packs, within the capacities, the minimums and the parts' caps. **In other tight tenders, the search may
-still leave a pack uncovered that could be bought**, as when a share isn't whole or the caps add up to
-just over 100%.
+packs, within the capacities, the minimums, the parts' caps and the limits. **In other tight tenders,
+the search may still leave a pack uncovered that could be bought**, as when a share isn't whole or the
+caps add up to just over 100%.
 
 A policy's cost is the difference from the best award that was found with only that policy lifted. So
 the costs needn't add up, and each is an estimate. On made-up tenders of 30 and 200 parts, changing
@@ -93,8 +100,31 @@ in ten of the policies that cost over 0.02% of the total was shown so. The savin
 are mostly those that need several parts to move together. Before you act on a figure, try more steps
 and several seeds.
 
-The default budget takes under 10 seconds for up to 200 parts. Time and memory then grow with parts
-times policies: 2,000 parts with 1,000 policies took a minute and 900 MB.
+The default budget takes about 10 seconds or less for six suppliers and up to 200 parts, with or without
+limits. Time and memory then grow with parts times policies: 2,000 parts with 1,000 policies took a
+minute and 950 MB, and about 80 seconds with limits.
+
+### With limits
+Any limit makes the search try many sets of suppliers briefly, and spend longer on the best. So a limit
+that makes no difference can still change the award, and may even make it a little cheaper.
+
+slow/panels.py compares the award with the best from trying each allowed set in turn, where every set
+gets a short search and the best four get the whole budget. It makes up 28 tenders of six suppliers and
+40 to 200 parts, with `max_suppliers` from 2 to 5, and runs each with two seeds:
+
+| Tenders | Runs | Cost above that best | Gaps |
+|-|-|-|-|
+| Every need can be met | 28 | At most 0.12% | None |
+| Caps, capacities and contracts leave gaps | 28 | At most 0.24% | Wider in 5 runs, by at most 0.02% of the uncovered units |
+
+Other trials found one weak spot: **a set of suppliers whose caps add up to exactly 100%**, such as any
+two that are capped at 50%. That set's split by caps is tried too, but one of 16 runs was 1% dearer than
+the best, and four left a unit uncovered that could be bought. With 30 suppliers, only some sets can be
+tried, and the seed moved the total by up to 1%.
+
+A policy's cost is rougher when lifting it would change the set of suppliers. The worst figure seen for
+"Limit on suppliers in all" was too low by 0.75% of the total, and it showed 0.00 for savings of up to
+0.3%.
 
 ## The library
 ```stet
@@ -122,8 +152,9 @@ fn main() {
 }
 ```
 `tenders.from_json` reads a tender, and `awards.check` prices quantities that you chose yourself, or
-says which rule they break. The search is in `search`, `moves` and `drafts`, and its answers go through
-that same check.
+says which rule or limit they break. To set limits, pass `Tender.new` something like
+`limits: tenders.Limits { max_suppliers: 3, smallest_share: 10 }`, or give a Part its `max_suppliers`.
+The search is in `panels`, `search`, `moves` and `drafts`, and its answers go through that same check.
 
 ## What's proved
 The proofs start from the tender once it's been read, and cover the calls that return.
@@ -133,10 +164,14 @@ program stops if one is broken. It's proved that the check passes just the award
 - Every quantity is a whole number of packs, within the quote's capacity.
 - No order is below a quote's or a supplier's minimum.
 - No supplier exceeds a part's share cap, or its own, with each part at its value.
+- No more suppliers get an order, or any of one part, than the limits allow, and no line is below the
+  smallest share.
 
 These are **proved** of every plan:
 - Each part's value follows the rule above. A quote that the rule ignores changes no value, whatever
   its price, and nor does lifting a policy.
+- A part's limit on suppliers is its own if it has one, and otherwise the general one, where 1 means 2
+  for a critical part. No critical part's is 1.
 - A price break or a discount is applied only if its threshold is reached, and then the best one is.
 - Each order's goods, discount, freight and total are right to the cent, and so is the award's cost.
   No order's total is negative, and a supplier that gets nothing charges nothing.
@@ -145,11 +180,14 @@ These are **proved** of every plan:
 - The award counts as complete just when its orders cover every need, honor every contract and give
   every critical part two sources. Just then, the report's section on gaps says "Every need is
   covered", and the command exits with 0 and not 1, unless its output was lost.
-- If the suppliers' caps add up to exactly 100% and the split by caps could be placed, the award is no
-  worse than it, by contracts, cover, second sources and then cost. That holds for any budget and seed.
-- Every policy gets one comparison, and if there are several, there's one for them all.
+- If the suppliers' caps add up to exactly 100% and the split by caps could be placed within the
+  limits, the award is no worse than it, by contracts, cover, second sources and then cost. That holds
+  for any budget and seed.
+- Every policy, and so every limit, gets one comparison, and if there are several, there's one for them
+  all.
 - A policy's cost is the award's cost less that of an alternative, which passes the check with just
-  that policy lifted and every other term as it was. That the alternative is a good one is only tested.
+  that policy lifted and every other term and limit as it was. That the alternative is a good one is
+  only tested.
 - The search ends, and tries no more splits than its budget, counting the policies' searches. That
   isn't a limit on time: setting up each search, loading a whole award and checking one take no steps.
 - No two parts, and no two suppliers, have exactly the same name.
@@ -160,14 +198,16 @@ budget and seed give the same answer.
 These are **only tested**:
 - The search finds a good award, and honors contracts and second sources where it can. It matches
   exact answers on small tenders with every kind of rule, and on 40 and 60 parts without discounts,
-  minimum orders or suppliers' caps.
+  minimum orders or suppliers' caps. With limits, test/limits.py does the same on 40 and 200 parts, and
+  checks each policy's figure there to 0.1% of the total.
 - A policy's cost is close to the truth, its note on gaps is right, and it's never said to make the
   award better. test/policy_costs.py compares the figures with exact answers on those tenders of 40
   parts. With every kind of term, it can only compare them with this program's own longer searches.
   On up to 500 parts, test/plain_savings.py checks that no figure is below what handing one printed
   line to another supplier would save.
 - The search's answer always passes the check, and no accepted tender overflows.
-- Reading the input, refusing bad input, and naming the part of a quote that's wrong.
+- Reading the input, refusing bad input, and naming the part of a quote that's wrong. Which limit, part
+  and supplier the check's refusal names.
 - The rest of the printed report, with its shares and its warning about 0.00. test/audit.py takes the
   quantities from it, and works out every other row independently. In the policies' table it checks
   the names and the signs, since the alternatives aren't printed.
