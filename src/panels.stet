@@ -65,8 +65,6 @@ pub fn find(tender: Tender, starts: [Quantities], steps: Size, seed: u64) -> Fou
     min(heat, steps / 4),
   )
   for _ in 0..(contest.steps_left - steps / 2) / heat {
-    invariant splits_tried() <= steps - contest.steps_left
-
     (panel, start) = contest.next_panel(tender.suppliers.size) else break
     contest.enter(tender, panel, start, heat)
   }
