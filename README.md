@@ -117,7 +117,9 @@ gets a short search and the best four get the whole budget. It makes up 28 tende
 | Every need can be met | 28 | At most 0.12% | None |
 | Caps, capacities and contracts leave gaps | 28 | At most 0.24% | Wider in 5 runs, by at most 0.02% of the uncovered units |
 
-Other trials found one weak spot: **a set of suppliers whose caps add up to exactly 100%**, such as any
+Two other runs covered a few more units than that best, but lacked one or two more second sources.
+
+Further trials found one weak spot: **a set of suppliers whose caps add up to exactly 100%**, such as any
 two that are capped at 50%. That set's split by caps is tried too, but one of 16 runs was 1% dearer than
 the best, and four left a unit uncovered that could be bought. With 30 suppliers, only some sets can be
 tried, and the seed moved the total by up to 1%.
