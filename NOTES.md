@@ -1,7 +1,9 @@
 # Notes
 
 ## Open questions
-There are none.
+- With `--csv`, where should I be told of an award's gaps? Standard output can hold only the rows, and
+  rule 5 still holds. So for now the rows are printed, the gaps go to standard error, and the exit code
+  is 1 as it is with the report.
 
 ## Rules that must always hold
 1. Every quantity that I order is a whole number of packs, within the supplier's capacity.
@@ -11,7 +13,7 @@ There are none.
    valued as README.md says. A quote that I can't buy from changes no value, whatever its price, and
    nor does lifting a policy, or a limit that keeps a quote out.
 5. I'm told of every need that's uncovered, every contract that isn't honored, and every critical
-   part that has no second source, even where one of my limits is the cause.
+   part that has no second source, even where one of my limits is the cause, and even with `--csv`.
 6. What a policy is said to add is the difference from an award that I could really place without it,
    and that keeps every other policy and limit.
 7. The search stays within my step budget, and the same input gives me the same answer.
@@ -20,6 +22,8 @@ There are none.
    it only if it keeps my limits.
 9. No award breaks a limit that I set, on any budget or seed: on the suppliers in all, on the suppliers
    of one part, or on the smallest share.
+10. The CSV's rows are the very award that the report gives for the same file, budget and seed.
+11. Each supplier's amounts in the CSV add up to its total in that report, to the cent.
 
 ## Other rules
 - Shares are of the need, and not of the money spent. A part's cap and a contract are percentages of
@@ -57,6 +61,9 @@ There are none.
   price of zero.
 - Names can't be blank or have control characters, and two parts or two suppliers can't differ only in
   case. A quote has to spell its part's name exactly.
+- In the CSV, a line whose goods round to 0.00 still has its row, and units include any surplus.
+- With `--csv`, standard error is empty for a complete award. If the gaps can't be written there, that's
+  lost output, and the exit code is 3.
 - A critical part with a need of zero needs no source.
 - To keep sums exact, a quantity or a charge is at most a trillion, a price a billion, and all the
   needs and capacities together are worth at most 100 trillion. There, a need counts at its part's value.
