@@ -1,10 +1,11 @@
-// award FILE [--steps N] [--seed N]
+// award FILE [--steps N] [--seed N] [--csv]
 //
 // Reads a tender, and prints the orders and what each policy adds to their cost.
 import cli
 import io
 import system
 import ./awards
+import ./exports
 import ./plans
 import ./reports
 import ./tenders
@@ -15,6 +16,7 @@ data Options {
   file: cli.FileOrDash,               // the needs and quotes, in JSON, or - for standard input
   steps: Size = plans.default_steps,  // try at most N changes in all
   seed: u64 = 0,                      // another seed searches differently
+  csv: Bool,                          // print the orders as CSV, and any gaps to standard error
 }
 
 Options is cli.Cli { file as "FILE" }
@@ -37,9 +39,14 @@ fn main() -> u8 {
   }
 
   plan = plans.make(tender, options.steps, options.seed)
-  io.write_stdout(reports.text(tender, plan)) catch e {
-    return report_error(3, "the output is incomplete: {e}")
+  output = if options.csv { exports.csv(tender, plan) } else { reports.text(tender, plan) }
+  io.write_stdout(output) catch e { return report_error(3, "the output is incomplete: {e}") }
+  if plan.award.is_complete() { return 0 }
+
+  // The CSV has no place for the gaps, and the buyer still has to be told of them.
+  if options.csv and Stderr.write(reports.gaps_section(tender, plan.award)) is not :done {
+    return report_error(3, "the output is incomplete: the award's gaps couldn't be written")
   }
 
-  if plan.award.is_complete() { 0 } else { 1 }
+  1
 }

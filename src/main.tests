@@ -487,3 +487,43 @@ test "a limit of 1 in all leaves a critical part without a second source" with s
     warning,
   ]))
 }
+
+test "--csv prints just the library's CSV, for the budget and seed that are given" with scenarios {
+  tender = tenders.from_json(factory)
+  (steps, seed) = each((300, u64(0)), (300, u64(7)), (5000, u64(7)))
+  expected = CommandResult { stdout: exports.csv(tender, plans.make(tender, steps, seed)) }
+  text = factory.utf8() else panic("the example is text")
+  with_tool(() => {
+    expect run_command("factory.json --csv --steps {steps} --seed {seed}") == expected
+    expect run_command("--csv - --steps {steps} --seed {seed}", input: text) == expected
+  })
+}
+
+test "with --csv, what the award lacks goes to standard error" with scenarios {
+  input = tender_json("", `{"name": "Gear", "need": 100, "critical": true}`, [
+    ("Acme", `"quotes": {"Gear": {"price": 10, "capacity": 60, "promised_share": 75}}`),
+  ])
+  with_tool(() => {
+    expect run_command("- --csv --steps 1000", input: input) == CommandResult {
+      exit_code: 1,
+      stdout: "supplier,kind,part,packs,units,price,amount\nAcme,goods,Gear,60,60,10.0000,600.00\n",
+      stderr: """
+        What this award lacks
+          Gear: the need is uncovered by 40 units
+          Gear: the contract with Acme is short by 15 units
+          Gear: there's no second source
+
+        """,
+    }
+
+    expect run_command("- --steps 1000", input: input).stderr == ""
+  })
+}
+
+test "with --csv, bad input is refused without even the header" with scenarios {
+  input = tender_json("", `{"name": "Gear", "need": -1}`, [])
+  with_tool(() => {
+    expect run_command("- --csv", input: input)
+      == refusal(`"parts[0].need": must be 0 to 1000000000000`)
+  })
+}

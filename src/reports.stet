@@ -98,7 +98,7 @@ fn needs_section(tender: Tender, award: Award) -> Text {
 const all_is_well =
   "Every need is covered, every contract is honored, and every critical part has a second source.\n"
 
-fn gaps_section(tender: Tender, award: Award) -> Text {
+pub fn gaps_section(tender: Tender, award: Award) -> Text {
   claim (result == all_is_well) == every part in award.coverage { has_no_gap(part) }
 
   if award.is_complete() { return all_is_well }

@@ -20,4 +20,6 @@ expect 0 'Every need is covered' "$PROGRAM" "$example"
 expect 1 'Motor: the need is uncovered by 750 units' "$PROGRAM" "$example" --steps 0
 expect 2 'no such file or folder' "$PROGRAM" missing
 expect 3 'the output is incomplete' sh -c '"$0" "$1" --steps 1000 > /dev/full' "$PROGRAM" "$example"
+expect 3 'the output is incomplete' sh -c '"$0" "$1" --csv --steps 1000 > /dev/full' "$PROGRAM" "$example"
+expect 3 'supplier,kind' sh -c '"$0" "$1" --csv --steps 0 2> /dev/full' "$PROGRAM" "$example"
 expect 0 usage "$PROGRAM" --help
