@@ -33,6 +33,13 @@ fn main() -> u8 {
     result == 3 or result == (if awards.serves_every_part(tender, plan.award) { 0 } else { 1 })
   }
 
+  // An award that falls short never leaves as CSV without its gaps, unless output was lost.
+  claim after exports.csv(tender, plan) returned _ {
+    result == 3
+      or plan.award.is_complete()
+      or Stderr.write(reports.gaps_section(tender, plan.award).bytes) returned :done
+  }
+
   options = cli.read<Options>("award") catch e { return cli.report(e) }
   tender = tenders.from_json(io.reader_or_stdin(options.file.path()).read_all()) catch e {
     return report_error(2, "{e}")
