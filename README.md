@@ -28,6 +28,31 @@ The example has six suppliers. Its report ends like this:
 The exit code is 0 for a complete award, and 1 for one that leaves a need uncovered, a contract short
 or a critical part without a second source. It's 2 for bad input, and 3 if output was lost.
 
+## The orders as CSV
+`--csv` prints the orders for a purchasing system to import, in place of the report. They're the award
+that the report gives for the same file, `--steps` and `--seed`.
+
+    tmp/main examples/factory.json --csv > orders.csv
+
+That file begins:
+
+    supplier,kind,part,packs,units,price,amount
+    Ashby,goods,Bearing,152,7600,3.8500,29260.00
+    Ashby,goods,Motor,41,246,118.0000,29028.00
+    Ashby,goods,Housing,70,1680,15.4000,25872.00
+    Ashby,discount,,,,,-4208.00
+    Ashby,freight,,,,,1474.00
+
+Suppliers and parts come in the input's order. A supplier has a `goods` row for each part that it gets,
+with the price of one unit after any break. Then come its discount and all its freight, each unless it's
+0.00. Its amounts add up to its total in the report.
+
+The text is UTF-8, and each row ends with a line feed. Names are spelled as in the input, and quoted only
+if they have a comma or a double quote. So a spreadsheet may take one that starts with `=` for a formula.
+
+The exit codes are the same. **An award that falls short still has its rows printed**, and the report's
+"What this award lacks" goes to standard error, so look there before you import them.
+
 ## The input
 It's a JSON file like [examples/factory.json](examples/factory.json), or `-` for standard input.
 Quantities are in units, prices are for one unit, and shares are percentages. The fields in bold are
@@ -153,6 +178,9 @@ fn main() {
   Console.print(reports.text(tender, plan))
 }
 ```
+`exports.csv(tender, plan)`, from /src/exports, gives the text that `--csv` prints. It has no gaps in it,
+so ask `plan.award.is_complete()`, or get them in words from `reports.gaps_section(tender, plan.award)`.
+
 `tenders.from_json` reads a tender, and `awards.check` prices quantities that you chose yourself, or
 says which rule or limit they break. To set limits, pass `Tender.new` something like
 `limits: tenders.Limits { max_suppliers: 3, smallest_share: 10 }`, or give a Part its `max_suppliers`.
@@ -193,6 +221,11 @@ These are **proved** of every plan:
 - The search ends, and tries no more splits than its budget, counting the policies' searches. That
   isn't a limit on time: setting up each search, loading a whole award and checking one take no steps.
 - No two parts, and no two suppliers, have exactly the same name.
+- Among the rows that are made for an order's CSV, each line that's ordered has just one, with its units
+  and goods, and there's no other `goods` row. Their amounts add up to the order's total, to the cent.
+  Writing those rows out as text is only tested.
+- With `--csv`, if the award isn't complete, the command writes the report's section on gaps to standard
+  error, or else exits with 3.
 
 The compiler checks that making a plan uses no clock, file or outside randomness, so the same input,
 budget and seed give the same answer.
@@ -213,3 +246,5 @@ These are **only tested**:
 - The rest of the printed report, with its shares and its warning about 0.00. test/audit.py takes the
   quantities from it, and works out every other row independently. In the policies' table it checks
   the names and the signs, since the alternatives aren't printed.
+- The CSV's text: its order, packs, prices, quoting and number formats, and that it's the report's award.
+  test/csv_orders.py retypes the printed report, compares that with it byte for byte, and adds it up.
