@@ -187,7 +187,11 @@ says which rule or limit they break. To set limits, pass `Tender.new` something 
 The search is in `panels`, `search`, `moves` and `drafts`, and its answers go through that same check.
 
 ## What's proved
-The proofs start from the tender once it's been read, and cover the calls that return.
+The proofs are about the plan's figures, once the file and the options have been read. They cover the
+calls that return. Printing those figures, in the report or as CSV, is only tested.
+
+**It isn't proved that the award is cheap, that it covers all that could be covered, or that a policy's
+cost is near the truth.** [REVIEWS.md](REVIEWS.md) has tenders on which each of those goes wrong.
 
 The search's moves aren't proved to be lawful. These rules are **checked on every call**, and the
 program stops if one is broken. It's proved that the check passes just the awards that meet them:
@@ -209,23 +213,21 @@ These are **proved** of every plan:
   sources that a critical part lacks.
 - The award counts as complete just when its orders cover every need, honor every contract and give
   every critical part two sources. Just then, the report's section on gaps says "Every need is
-  covered", and the command exits with 0 and not 1, unless its output was lost.
+  covered". The command exits with 0 for a complete award and 1 for any other, unless output was lost.
 - If the suppliers' caps add up to exactly 100% and the split by caps could be placed within the
   limits, the award is no worse than it, by contracts, cover, second sources and then cost. That holds
   for any budget and seed.
-- Every policy, and so every limit, gets one comparison, and if there are several, there's one for them
-  all.
-- A policy's cost is the award's cost less that of an alternative, which passes the check with just
-  that policy lifted and every other term and limit as it was. That the alternative is a good one is
-  only tested.
+- Every policy, and so every limit, gets one cost. If there are several, there's also one for them all.
+- A policy's cost is the difference from an award that you could really place with just that policy
+  lifted. That may be the same award, which gives 0.00. Lifting a part's own limit on suppliers frees
+  that part of the general one too.
 - The search ends, and tries no more splits than its budget, counting the policies' searches. That
   isn't a limit on time: setting up each search, loading a whole award and checking one take no steps.
 - No two parts, and no two suppliers, have exactly the same name.
-- Among the rows that are made for an order's CSV, each line that's ordered has just one, with its units
-  and goods, and there's no other `goods` row. Their amounts add up to the order's total, to the cent.
-  Writing those rows out as text is only tested.
+- The rows that are worked out for the CSV have one `goods` row for each line that's ordered, with its
+  units and its amount, and no other `goods` row. A supplier's rows add up to its total, to the cent.
 - With `--csv`, if the award isn't complete, the command writes the report's section on gaps to standard
-  error, or else exits with 3.
+  error, or else exits with 3. That the section lists every gap is only tested.
 
 The compiler checks that making a plan uses no clock, file or outside randomness, so the same input,
 budget and seed give the same answer.
@@ -243,8 +245,9 @@ These are **only tested**:
 - The search's answer always passes the check, and no accepted tender overflows.
 - Reading the input, refusing bad input, and naming the part of a quote that's wrong. Which limit, part
   and supplier the check's refusal names.
-- The rest of the printed report, with its shares and its warning about 0.00. test/audit.py takes the
-  quantities from it, and works out every other row independently. In the policies' table it checks
-  the names and the signs, since the alternatives aren't printed.
-- The CSV's text: its order, packs, prices, quoting and number formats, and that it's the report's award.
-  test/csv_orders.py retypes the printed report, compares that with it byte for byte, and adds it up.
+- The printed report, with its list of gaps, its shares and its warning about 0.00. test/audit.py takes
+  the quantities from it, and works out every other row independently. In the policies' table it checks
+  the names and the signs, since the awards behind those figures aren't printed.
+- The CSV's text: its order, names, packs, prices, discount and freight rows, quoting and number formats,
+  and that it's the report's award. test/csv_orders.py retypes the printed report, compares that with it
+  byte for byte, and adds it up.
