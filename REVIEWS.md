@@ -1,5 +1,89 @@
 # Reviews
 
+## 2027-01-07, second review, of 5e54148
+The code is the same as in the review below, so I looked where that one didn't:
+- 1,200 tenders of 3 to 40 parts with every kind of term, each with a complete award built in, at 2,000,000
+  steps. Each got a complete award that was no dearer. On 110 of them, with the default budget, another seed moved
+  no total by over 0.5%, and no policy's figure by over 1.5% of the total.
+- Minimum orders that meet contracts, price breaks, caps and limits, on 2 to 2,000 parts. Bug 1 is from these.
+- Tenders that can't be covered, and a small tender inside a large one. Of 164 second sources that cost exactly
+  1.00, 161 were shown so. The worst was shown at -218.12, and blamed for another part's missing source.
+- Odd spellings of numbers and options, nulls, and unknown fields inside a break. Each was read right or refused.
+
+I saw no panic, no broken cap or limit and no wrong sum. The runs use the default budget, and `minimums.py` is below.
+
+### Bugs, worst first
+**1. It breaks a contract that could be honored, when the supplier has a minimum order.**
+`python3 minimums.py break 8 | tmp/main -`
+- Input: I need 100 each of 8 parts, and every capacity is 100. Acme quotes 9. Bell quotes 10, or 8 from 100
+  units, with a minimum order of 6,800, and has a contract for half of p0.
+- Right: a complete award for **6,980.00**. Bell gets all of five parts (4,000) and 94, 93 and 93 of the others
+  (2,800), and Acme the last 20 units. NOTES.md says that a contract is binding, and comes before cover and cost.
+  The program finds this award if Bell's last three breaks are deleted.
+- Seen: everything from Acme for **7,200.00**, "the contract with Bell is short by 50 units", and exit code 1.
+  So it breaks the contract and pays more. Seeds 0 to 2 agree, and **ten times the budget doesn't help**.
+  It's right with 7 parts or fewer, and wrong with 8, 10, 20, 60 and 200.
+- Without Acme, it **orders nothing at all**, though Bell could deliver 797 of the 800 units. With no contract, and
+  Bell the only bidder for p0, it leaves all of p0 uncovered.
+- It isn't only breaks. These two also leave a contract wholly unmet, on seeds 0 to 2 and with ten times the budget:
+  - `minimums.py two 60`: each of two suppliers has a contract and a minimum order of 28,800, and a part may have
+    one supplier. Giving each the 30 parts that it quotes at 10 is complete. The award gives Bell everything.
+  - `minimums.py cap 200`: Bell has a contract, a cap of 30% and a minimum order of 69,000. Giving it 60 of the
+    parts that it quotes at 12 is complete. The award gives it nothing.
+
+  In those two, the policies' table blames the limit or the cap for the broken contract.
+- The gap is stated, and README.md says that one might be closable. I count it because the tender is tiny, its
+  advice of more steps or another seed fails, and the buyer is led to think that she can't keep a contract.
+
+**2. A policy's figure can come from giving up something else, with no note.** This one is smaller, and needs an
+award that already falls short.
+
+    {"max_suppliers": 2, "parts": [{"name": "Motor", "need": 100, "critical": true},
+                                   {"name": "Gear", "need": 100, "critical": true}], "suppliers": [
+      {"name": "Acme", "quotes": {"Motor": {"price": 100, "capacity": 100}, "Gear": {"price": 10, "capacity": 100}}},
+      {"name": "Bell", "quotes": {"Motor": {"price": 300, "capacity": 100, "promised_share": 10}}},
+      {"name": "Cole", "quotes": {"Gear": {"price": 11, "capacity": 100}}}]}
+
+- Right: 0.00 for Bell's contract, or else a note. The award has a second source for Motor and none for Gear.
+  Bell's 10 Motors are that source, so ending the contract saves nothing while it's kept. Rule 6 in NOTES.md says
+  that the comparison "keeps every other policy".
+- Seen: "Contract with Bell for Motor" adds **1,990.00**, or 15% of the total, with no note. The award that saves
+  that much has no second source for Motor, and has one for Gear in its place.
+- Uncovered units do the same. I need 100 Motors and 100 Gears, and `max_suppliers` is 1. Acme quotes only Motors, at
+  500 with a contract, and Bell only Gears, at 2. The contract is said to add **49,800.00**, with no note, and that
+  saving is from buying no Motors.
+
+### For the owner to decide
+README.md or NOTES.md names each of these gaps, so I don't count them as bugs.
+- **Should a need that can hardly be bought loosen the caps?** I need 1,000 Gears at 10, and 1,000 Sensors, whose
+  only quote is for one unit at 50. All 1,000 count at that price. So Acme, capped at 30%, gets every Gear and
+  99.5% of the spending, and is shown at 16.67%, though Bell could supply the Gears at 11.
+- **Is the last unit of a need worth any surplus?** I need 101 Gears and 0 Motors. Acme has 100 Gears at 10. Bell has
+  100 at 11 and Motors at 100, with a minimum order of 5,000. The award costs 5,010.00, where 100 Gears cost
+  1,000.00, and **orders 39 Motors**. With `--csv`, the exit code is 0 and standard error is empty.
+- **Should `--csv` wait for a policies' table that it doesn't print?** With six suppliers and 3,000 critical parts,
+  `--csv --steps 200000` took 129 seconds and 4.8 GB. With none of them critical, it took 0.1 seconds.
+
+### minimums.py
+```python
+import json, sys
+case, n = sys.argv[1], int(sys.argv[2])
+def supplier(name, quote, contract=None, **terms):  # Every need and every capacity is 100.
+    return {"name": name, **terms, "quotes": {f"p{i}": {
+        "capacity": 100, "promised_share": 50 * (i == contract), **quote(i)} for i in range(n)}}
+suppliers = {
+    "break": [supplier("Acme", lambda i: {"price": 9}),
+              supplier("Bell", lambda i: {"price": 10, "breaks": [{"from": 100, "price": 8}]}, 0,
+                       minimum_order=850 * n)],
+    "two": [supplier("Acme", lambda i: {"price": 10 if i % 2 else 8}, 1, minimum_order=480 * n),
+            supplier("Bell", lambda i: {"price": 8 if i % 2 else 10}, 0, minimum_order=480 * n)],
+    "cap": [supplier("Acme", lambda i: {"price": 10}),
+            supplier("Bell", lambda i: {"price": 12 if i % 2 else 10}, 1,
+                     minimum_order=345 * n, share_cap=30)]}[case]
+print(json.dumps({"parts": [{"name": f"p{i}", "need": 100} for i in range(n)], "suppliers": suppliers,
+                  "max_suppliers_per_part": 1 if case == "two" else None}))
+```
+
 ## 2027-01-07, of cb65f0e
 I compared about 3,000 small tenders with exact answers, and 56 of up to 1,000 parts with an award that
 was built into each. I also tried odd names, damaged and doubled files, links, pipes, closed outputs,
