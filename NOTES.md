@@ -1,10 +1,5 @@
 # Notes
 
-## Open questions
-- With `--csv`, where should I be told of an award's gaps? Standard output can hold only the rows, and
-  rule 5 still holds. So for now the rows are printed, the gaps go to standard error, and the exit code
-  is 1 as it is with the report.
-
 ## Rules that must always hold
 1. Every quantity that I order is a whole number of packs, within the supplier's capacity.
 2. No order is below the supplier's minimum.
@@ -13,7 +8,8 @@
    valued as README.md says. A quote that I can't buy from changes no value, whatever its price, and
    nor does lifting a policy, or a limit that keeps a quote out.
 5. I'm told of every need that's uncovered, every contract that isn't honored, and every critical
-   part that has no second source, even where one of my limits is the cause, and even with `--csv`.
+   part that has no second source, even where one of my limits is the cause. With `--csv`, an award
+   that falls short has its rows printed, its gaps on standard error, and exit code 1.
 6. What a policy is said to add is the difference from an award that I could really place without it,
    and that keeps every other policy and limit.
 7. The search stays within my step budget, and the same input gives me the same answer.
@@ -43,7 +39,8 @@
   A critical part whose own limit is 1 is refused by name, even if its need is zero.
 - A contract is binding, so it's honored even if that takes surplus, which is shown.
 - An award may also buy surplus if a pack size, a minimum or another policy calls for it, or if reaching
-  a price break or a discount lowers the total. The surplus counts as worth nothing.
+  a price break or a discount lowers the total. The surplus counts as worth nothing, and has no limit
+  where a need or a policy calls for it. Of two awards that tie, either may be given, even one with surplus.
 - A second source has at least 10% of the part's need, unless the buyer sets another share.
 - Beyond rule 8, the search only tries to cover a need, and states what it leaves.
 - If lifting a policy would allow the split in rule 8, that split counts in working out the policy's cost.

@@ -52,6 +52,7 @@ if they have a comma or a double quote. So a spreadsheet may take one that start
 
 The exit codes are the same. **An award that falls short still has its rows printed**, and the report's
 "What this award lacks" goes to standard error, so look there before you import them.
+**`--csv` doesn't point surplus out.** It's in the units, and only the report's "Needs" table shows it.
 
 ## The input
 It's a JSON file like [examples/factory.json](examples/factory.json), or `-` for standard input.
@@ -82,6 +83,12 @@ required, and an unknown field is refused. A refusal for a mistake inside a quot
 
 "Goods" means their cost after price breaks, and before the discount and freight. [NOTES.md](NOTES.md)
 says what gives way when policies conflict.
+
+### Surplus
+**Surplus has no limit where a need or a policy calls for it.** To cover one last unit, honor a contract
+or get a second source, the award may fill a supplier's whole minimum order with parts that you don't
+need. And of two awards that tie, either may be given, even one with surplus: if 100 units at a price
+break cost the same as the 80 that you need, you may get 100.
 
 ### Limits on how finely it's split
 The two `max_suppliers` fields, `max_suppliers_per_part` and `smallest_share` are the *limits*. A limit
