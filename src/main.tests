@@ -527,3 +527,44 @@ test "with --csv, bad input is refused without even the header" with scenarios {
       == refusal(`"parts[0].need": must be 0 to 1000000000000`)
   })
 }
+
+test "a row says so when its saving comes from giving up another second source" with scenarios {
+  parts = `{"name": "Motor", "need": 100, "critical": true}, `
+    + `{"name": "Gear", "need": 100, "critical": true}`
+  input = tender_json(`"max_suppliers": 2,`, parts, [
+    (
+      "Acme",
+      `"quotes": {"Motor": {"price": 100, "capacity": 100}, "Gear": {"price": 10, "capacity": 100}}`,
+    ),
+    ("Bell", `"quotes": {"Motor": {"price": 300, "capacity": 100, "promised_share": 10}}`),
+    ("Cole", `"quotes": {"Gear": {"price": 11, "capacity": 100}}`),
+  ])
+  with_tool(() => expect_report(input, 1, [
+    "Total 13,000.00",
+    "Gear: there's no second source",
+    "Contract with Bell for Motor 1,990.00 without it, a wider gap on Motor",
+    "Second source for Motor 0.00",
+    "Second source for Gear 0.00",
+    "Limit on suppliers in all -10.00 missing sources +1",
+    "All of these together 2,000.00",
+    warning,
+  ]))
+}
+
+test "a row says so when its saving comes from leaving another need uncovered" with scenarios {
+  (gears, row) = each(
+    (100, "49,800.00 without it, a wider gap on Motor"),
+    (101, "49,798.00 uncovered units +1, without it, a wider gap on Motor"),
+  )
+  parts = `{"name": "Motor", "need": 100}, {"name": "Gear", "need": ` + "{gears}}"
+  input = tender_json(`"max_suppliers": 1,`, parts, [
+    ("Acme", `"quotes": {"Motor": {"price": 500, "capacity": 100, "promised_share": 50}}`),
+    ("Bell", `"quotes": {"Gear": {"price": 2, "capacity": ` + "{gears}}}"),
+  ])
+  with_tool(() => expect_report(input, 1, [
+    "Contract with Acme for Motor {row}",
+    "Limit on suppliers in all -{2 * gears}.00 uncovered units +{gears}",
+    "All of these together -{2 * gears}.00 uncovered units +{gears}",
+    last_without_warning,
+  ]))
+}
