@@ -78,6 +78,20 @@ pub spec fn is_served(tender: Tender, placed: [Order], p: Int) -> Bool {
     }
 }
 
+// Says that `other` gives the buyer all that `mine` does of part p, as far as the tender asks for
+// it.
+pub spec fn serves_as_well(tender: Tender, other: [Order], mine: [Order], p: Int) -> Bool {
+  if not 0 <= p < tender.parts.size { return false }
+  if other.size != tender.suppliers.size or mine.size != other.size { return false }
+  part = tender.parts[p]
+  other.sum(order => units_of(order, p)) >= min(part.need, mine.sum(order => units_of(order, p)))
+    and other.count(order => is_source(tender, part, units_of(order, p)))
+      >= min(sources_wanted(part), mine.count(order => is_source(tender, part, units_of(order, p))))
+    and every s, supplier in tender.suppliers {
+      units_of(other[s], p) >= min(promised_units(supplier, part), units_of(mine[s], p))
+    }
+}
+
 pub spec fn units_of(order: Order, p: Int) -> Int { order.lines.get(p)?.units else 0 }
 
 pub fn of_part(tender: Tender, placed: [Order], p: Size) -> Coverage {

@@ -3,6 +3,7 @@ import ./amounts { Money }
 import ./awards {
   Award, Gaps, Quantities, is_lawful, may_award, serves_every_part, states_every_gap, total_bill,
 }
+import ./coverage { serves_as_well }
 import ./moves { splits_tried }
 import ./panels
 import ./search { Found }
@@ -21,6 +22,10 @@ pub data Comparison {
   alternative: Award,
   added_cost: Money,  // It can be negative if a policy stops something from being bought.
   added_gaps: Gaps,   // These count only the policies that aren't lifted.
+
+  // The parts that the alternative serves worse than the award does, in order. Some of the added
+  // cost may come from that, even if `added_gaps` shows nothing.
+  wider_gaps: List<Size>,
 }
 
 pub data Plan {
@@ -215,13 +220,18 @@ fn effort(lifted: [Policy], trial_count: Size) -> Int {
   }
 }
 
-// Says that the added cost is the difference from an award that could really be placed.
+// Says that the added cost is the difference from an award that could really be placed, and that
+// the comparison names just the parts on which that award gives something up.
 pub spec fn is_backed(comparison: Comparison, tender: Tender, award: Award) -> Bool {
   comparison.added_cost.units == total_bill(award) - total_bill(comparison.alternative)
     and any relaxed: Tender {
       lifts_only(comparison.lifted, tender, relaxed)
         and is_lawful(relaxed, comparison.alternative)
         and states_every_gap(relaxed, comparison.alternative)
+        and every p in 0..tender.parts.size {
+          comparison.wider_gaps.has(p)
+            != serves_as_well(relaxed, comparison.alternative.orders, award.orders, p)
+        }
     }
 }
 
@@ -252,5 +262,6 @@ fn compare(
       uncovered: after.uncovered - before.uncovered,
       missing_sources: after.missing_sources - before.missing_sources,
     },
+    wider_gaps: [],
   }
 }
