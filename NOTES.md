@@ -11,7 +11,8 @@
    part that has no second source, even where one of my limits is the cause. With `--csv`, an award
    that falls short has its rows printed, its gaps on standard error, and exit code 1.
 6. What a policy is said to add is the difference from an award that I could really place without it,
-   and that keeps every other policy and limit.
+   and that keeps every other policy and limit. The figure never comes from widening one of my gaps,
+   unless its row says so.
 7. The search stays within my step budget, and the same input gives me the same answer.
 8. If the suppliers' caps add up to exactly 100%, and I could place the award that gives each of them
    exactly its cap's share of every need, then my award is no worse than that one. I could place

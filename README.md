@@ -136,6 +136,12 @@ The default budget takes about 10 seconds or less for six suppliers and up to 20
 limits. Time and memory then grow with parts times policies: 2,000 parts with 1,000 policies took a
 minute and 950 MB, and about 80 seconds with limits.
 
+When your award falls short, the one that it's compared with may fall short elsewhere. It has a *wider
+gap* on a part if it leaves more of that part uncovered, is shorter on one of its contracts, or lacks more
+of its sources. Lifted policies don't count. The row's note then ends like `without it, a wider gap on
+Motor and 2 more`, which names the first such part in the file. **Some of that figure may come from
+giving those parts up.** In the library, they're the comparison's `wider_gaps`.
+
 ### With limits
 Any limit makes the search try many sets of suppliers briefly, and spend longer on the best. So a limit
 that makes no difference can still change the award, and may even make it a little cheaper.
@@ -228,6 +234,8 @@ These are **proved** of every plan:
 - A policy's cost is the difference from an award that you could really place with just that policy
   lifted. That may be the same award, which gives 0.00. Lifting a part's own limit on suppliers frees
   that part of the general one too.
+- Each comparison lists just the parts on which that other award has a wider gap than yours. The note
+  that's printed from the list is only tested.
 - The search ends, and tries no more splits than its budget, counting the policies' searches. That
   isn't a limit on time: setting up each search, loading a whole award and checking one take no steps.
 - No two parts, and no two suppliers, have exactly the same name.

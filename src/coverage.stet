@@ -116,3 +116,37 @@ pub fn of_part(tender: Tender, placed: [Order], p: Size) -> Coverage {
     missing_sources: max(0, sources_wanted(part) - sources),
   }
 }
+
+// True if this lacks more than `own` of the need, of any one contract, or of the sources.
+fn Coverage.is_wider_than(self, own: Coverage) -> Bool {
+  require @owed.size == own.owed.size
+
+  for s, owed in @owed {
+    if owed > own.owed[s] { return true }
+  }
+
+  @uncovered > own.uncovered or @missing_sources > own.missing_sources
+}
+
+// The parts on which `other` has a wider gap than `own`, in order.
+pub fn wider_gaps(other: [Coverage], own: [Coverage]) -> List<Size> {
+  require other.size == own.size, every p, part in own { other[p].owed.size == part.owed.size }
+  claim every p, part in own { result.has(p) == other[p].is_wider_than(part) }
+
+  List.filled_by(own.size, p => Size(p)).filter(p => other[p].is_wider_than(own[p]))
+}
+
+pub proof fn wider_means_worse(
+  tender: Tender,
+  p: Int,
+  other: Coverage,
+  others: [Order],
+  own: Coverage,
+  owns: [Order],
+  mine: [Order],
+) {
+  require tells_all(other, tender, others, p), tells_all(own, tender, owns, p)
+  require mine.size == owns.size,
+    every s, order in owns { units_of(order, p) == units_of(mine[s], p) }
+  claim other.is_wider_than(own) != serves_as_well(tender, others, mine, p)
+}

@@ -1,10 +1,10 @@
 // Writes a plan as plain text for the buyer.
 import unicode { Align }
 import ./amounts { Money, Percent, Points, Price, whole }
-import ./awards { Award, Gaps }
+import ./awards { Award }
 import ./coverage { has_no_gap }
 import ./orders { Order }
-import ./plans { Plan }
+import ./plans { Comparison, Plan }
 import ./tenders { Policy, Tender }
 
 pub fn text(tender: Tender, plan: Plan) -> Text {
@@ -19,14 +19,16 @@ pub fn text(tender: Tender, plan: Plan) -> Text {
   if not plan.comparisons.is_empty() { sections.push(policies_section(tender, plan)) }
   sections.push(
     "This is the best found in {plan.steps_used.with_noun("step")}. A better award may exist.\n"
-      + zero_cost_warning(plan)
+      + zero_cost_warning(tender, plan)
   )
   sections.join("\n")
 }
 
 // It's empty unless a row of the policies' table makes a policy look free.
-fn zero_cost_warning(plan: Plan) -> Text {
-  if not plan.comparisons.any(row => row.added_cost == 0 and row.added_gaps == Gaps {}) {
+fn zero_cost_warning(tender: Tender, plan: Plan) -> Text {
+  if not plan.comparisons.any(
+    row => row.added_cost == 0 and describe_gaps(tender, row).is_empty()
+  ) {
     return ""
   }
 
@@ -131,7 +133,7 @@ fn policies_section(tender: Tender, plan: Plan) -> Text {
       "All of these together"
     }
 
-    rows.push([name, money(comparison.added_cost), describe_gaps(comparison.added_gaps)])
+    rows.push([name, money(comparison.added_cost), describe_gaps(tender, comparison)])
   }
 
   "What each policy adds to the cost\n" + indented(rows, [:left, :right, :left])
@@ -150,8 +152,10 @@ fn describe(tender: Tender, policy: Policy) -> Text {
   }
 }
 
-// Cost alone would flatter a policy that saves money by leaving something unbought.
-fn describe_gaps(added: Gaps) -> Text {
+// Cost alone would flatter a policy that saves money by leaving something unbought. And it would
+// blame one for a saving that comes from giving something up.
+fn describe_gaps(tender: Tender, comparison: Comparison) -> Text {
+  added = comparison.added_gaps
   var changes = List<Text>()
   for (label, change) in [
     ("uncovered units", added.uncovered),
@@ -161,6 +165,12 @@ fn describe_gaps(added: Gaps) -> Text {
     if change != 0 {
       changes.push("{label} {if change > 0 { "+" } else { "" }}{change.with_commas()}")
     }
+  }
+
+  if comparison.wider_gaps.first() is some(p) {
+    others = comparison.wider_gaps.size - 1
+    more = if others > 0 { " and {others.with_commas()} more" } else { "" }
+    changes.push("without it, a wider gap on {tender.parts[p].name}{more}")
   }
 
   changes.join(", ")

@@ -92,7 +92,29 @@ test "a policy that widens one gap and narrows another shows both" {
                   "bolt": {"price": 1, "capacity": 5000}}}
     ]}
     `)
-  expect report.contains("0.00  uncovered units -450, units short of contracts +50\n")
+  expect report.contains(
+    "0.00  uncovered units -450, units short of contracts +50, without it, a wider gap on bolt\n"
+  )
+}
+
+// Only one of them may be used. Without its contract, Bell's cheaper part would replace all of
+// Acme's.
+test "a note names the first part with a wider gap, and counts the others" {
+  (count, note) = each((1, "on 1\n"), (2, "on 1 and 1 more\n"), (3, "on 1 and 2 more\n"))
+  parts =
+    List.filled_by(count + 1, p => Part { name: "{p}", need: if p == 0 { 10 * count } else { 10 } })
+  promised = Quote { price: 5, capacity: 10, promised_share: 10 }
+  var acme = Supplier {
+    name: "Acme",
+    quotes: Map.of(parts[1..], part => (part.name, Quote { price: 5, capacity: 10 })),
+  }
+
+  acme.quotes["{count}"] = promised
+  bell = Supplier { name: "Bell", quotes: Map.of_pairs([("0", Quote { price: 1, capacity: 30 })]) }
+  tender = Tender.new(parts, [acme, bell], limits: Limits { max_suppliers: 1 })
+  plan = plans.make(tender, 10_000)
+  expect plan.comparisons[0].wider_gaps == List.filled_by(count, p => p + 1)
+  expect text(tender, plan).contains(" {40 * count}.00  without it, a wider gap {note}")
 }
 
 // In the last case the seals are free, so the cap costs nothing and leaves some uncovered.

@@ -194,13 +194,16 @@ def read_policies(tender, rows):
     """Returns what each policy adds, as (units owed, units uncovered, missing sources, cost)."""
     assert rows[0] == ["Policy", "Adds about"]
     assert [row[0] for row in rows[1:]] == list(policies(tender))
-    added = {}
+    added, names = {}, {part["name"] for part in tender["parts"]}
     for name, cost, *note in rows[1:]:
-        changes = dict(change.rsplit(" ", 1) for cell in note for change in cell.split(", "))
+        totals, _, wider = "".join(note).partition("without it, a wider gap on ")
+        assert not wider or re.sub(r" and [\d,]+ more$", "", wider) in names, note
+        changes = dict(change.rsplit(" ", 1) for change in totals.split(", ") if change)
         gaps = [number(changes.pop(label, "0"))
                 for label in ("units short of contracts", "uncovered units", "missing sources")]
         added[name] = (*gaps, number(cost))
         assert not changes, changes
+        assert wider or min(gaps) >= 0, f"{name} hides a wider gap"
         assert added[name] >= (0, 0, 0, 0), f"{name} is said to make the award better"
     return added
 
