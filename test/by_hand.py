@@ -1,0 +1,46 @@
+#!/usr/bin/env python3
+"""Checks awards and figures against ones that the buyer worked out by hand, with the default budget."""
+from audit import lacks
+from policy_costs import DEFAULT_STEPS, audit_all
+
+
+def supplier(name, part_count, quote, **terms):
+    """`quote` gives the terms for a part's number, or none. A capacity is 100 unless it says otherwise."""
+    return {"name": name, **terms, "quotes": {
+        f"p{p}": {"capacity": 100, **quote(p)} for p in range(part_count) if quote(p)}}
+
+
+def tender(part_count, suppliers, part=lambda p: {}, **limits):
+    parts = [{"name": f"p{p}", "need": 100, **part(p)} for p in range(part_count)]
+    return {"parts": parts, "suppliers": suppliers, **limits}
+
+
+def complete(tender, most, steps=DEFAULT_STEPS):
+    """A case is a tender, a budget, and a test of the audited report."""
+    return tender, steps, lambda award: not any(lacks(tender, award.orders)) and award.cost <= most
+
+
+def freight_cases():
+    def dear_freight(count, first_part):
+        suppliers = [supplier(f"s{s}", count, lambda p: {"price": 10 if p % 6 == s else 10.1},
+                              freight=30 * count) for s in range(6)]
+        return tender(count, suppliers, lambda p: first_part if p == 0 else {})
+
+    yield complete(dear_freight(300, {"share_cap": 100}), 311_500)
+    yield complete(dear_freight(300, {"share_cap": 100}), 311_500, steps=1000)
+    yield complete(dear_freight(600, {}), 623_000)
+    yield complete(dear_freight(1200, {"critical": True}), 1_280_001)
+
+
+def check(seeds):
+    runs = [(f"{cases.__name__} {at}", *case, seed)
+            for cases in [freight_cases]
+            for at, case in enumerate(cases()) for seed in seeds]
+    awards = audit_all((tender, steps, seed) for _, tender, steps, _, seed in runs)
+    misses = [(name, seed, float(award.cost))
+              for (name, _, _, is_right, seed), award in zip(runs, awards) if not is_right(award)]
+    assert not misses, misses
+
+
+if __name__ == "__main__":
+    check(seeds=[0])
