@@ -7,7 +7,7 @@ import ./coverage { serves_as_well, units_of }
 import ./moves { splits_tried }
 import ./panels
 import ./search { Found }
-import ./splits { is_split_by_caps, split_by_caps }
+import ./splits { is_all_from, is_split_by_caps, split_by_caps }
 import ./tenders { Policy, Tender, lifts_only }
 
 pub const default_steps = 20_000_000
@@ -92,6 +92,15 @@ pub fn make(tender: Tender, steps: Size = default_steps, seed: u64 = 0) -> Plan 
   claim every units: Quantities {
     if is_split_by_caps(tender, units) and may_award(tender, units) {
       result.award.rank() <= awards.check(tender, units).rank()
+    }
+  }
+
+  // Nor is it worse than ordering every need from any one supplier, if that could be placed.
+  claim every s in 0..tender.suppliers.size {
+    every units: Quantities {
+      if is_all_from(tender, s, units) and may_award(tender, units) {
+        result.award.rank() <= awards.check(tender, units).rank()
+      }
     }
   }
 

@@ -143,6 +143,28 @@ test "caps that add up to 100% never give a worse award than the split by caps" 
   }
 }
 
+// The supplier at `chosen` has room for every need, so often it could be given them all.
+test "no award is worse than ordering every need from one supplier" (seed: u64, steps: u8) {
+  sample = each(small_tender(seed, 3, 3), limited_tender(seed, 3, 3))
+  chosen = Int(seed % 3)
+  var suppliers = sample.suppliers, units = List.filled(3, List.filled(3, 0))
+  for p, part in sample.parts {
+    edit quote = suppliers[chosen].quotes.get(part.name) else continue
+    quote.capacity = 30
+    while part.need > 0 and units[chosen][p] < max(part.need, quote.minimum_units) {
+      units[chosen][p] += quote.pack_size
+    }
+  }
+
+  tender = Tender.new(sample.parts, suppliers, sample.source_share, sample.limits)
+  if sample.parts.any(part => part.need > 0 and not suppliers[chosen].quotes.has(part.name)) {
+    return
+  }
+
+  floor = awards.check(tender, units) catch _ { return }
+  expect make(tender, steps, seed).award.rank() <= floor.rank()
+}
+
 test "a split by caps that breaks a limit isn't awarded, but counts toward that limit's cost" {
   limits = each(
     Limits { max_suppliers: 1 },

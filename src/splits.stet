@@ -1,4 +1,4 @@
-// The split by caps: an award that needs no search, for suppliers whose caps add up to 100%.
+// Awards that need no search: the split by caps, and ordering every need from one supplier.
 import ./amounts { whole }
 import ./awards { Quantities }
 import ./tenders { Tender }
@@ -35,4 +35,22 @@ fn split_by(tender: Tender, caps: [Int]) -> Quantities? {
   if caps.sum() != whole { return none }
   if caps.any(cap => tender.parts.any(part => part.need * cap % whole != 0)) { return none }
   caps.map(cap => tender.parts.map(part => part.need * cap / whole))
+}
+
+// Says that supplier s gets every need, in the fewest whole packs that also reach the quote's
+// minimum units, and that nothing else is ordered.
+pub spec fn is_all_from(tender: Tender, s: Int, units: Quantities) -> Bool {
+  0 <= s < tender.suppliers.size
+    and units.size == tender.suppliers.size
+    and every other, row in units {
+      row.size == tender.parts.size and every p, part in tender.parts {
+        if other != s or part.need == 0 {
+          row[p] == 0
+        } else {
+          tender.suppliers[s].quotes.get(part.name) is some(quote)
+            and row[p] % quote.pack_size == 0
+            and row[p] - quote.pack_size < max(part.need, quote.minimum_units) <= row[p]
+        }
+      }
+    }
 }
