@@ -21,6 +21,9 @@
    of one part, or on the smallest share.
 10. The CSV's rows are the very award that the report gives for the same file, budget and seed.
 11. Each supplier's amounts in the CSV add up to its total in that report, to the cent.
+12. On any budget and seed, my award is no worse than ordering every need from one supplier, if I could
+    place that. There, each need is rounded up to whole packs and to the quote's minimum units, and a
+    need of zero isn't ordered.
 
 ## Other rules
 - Shares are of the need, and not of the money spent. A part's cap and a contract are percentages of

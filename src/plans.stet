@@ -7,7 +7,7 @@ import ./coverage { serves_as_well, units_of }
 import ./moves { splits_tried }
 import ./panels
 import ./search { Found }
-import ./splits { is_all_from, is_split_by_caps, split_by_caps }
+import ./splits { all_from, is_all_from, is_split_by_caps, split_by_caps }
 import ./tenders { Policy, Tender, lifts_only }
 
 pub const default_steps = 20_000_000
@@ -132,6 +132,7 @@ pub fn make(tender: Tender, steps: Size = default_steps, seed: u64 = 0) -> Plan 
   for units in first.runners_up { award = better_of(tender, award, units) }
   split = split_by_caps(tender)
   if split is some(units) { award = better_of(tender, award, units) }
+  award = better_than_one_supplier(tender, award)
   adjust_trials(tender, award, edit trials, edit budget)
 
   var comparisons = List<Comparison>()
@@ -150,10 +151,34 @@ fn better_of(tender: Tender, take award: Award, units: Quantities) -> Award {
     is_lawful(tender, result) and states_every_gap(tender, result)
   }
 
+  claim result.rank() <= (old award).rank()
   claim if may_award(tender, units) { result.rank() <= awards.check(tender, units).rank() }
 
   other = awards.check(tender, units) catch _ { return award }
   if other.rank() < award.rank() { other } else { award }
+}
+
+// Returns the best of `award` and those that order every need from one supplier.
+fn better_than_one_supplier(tender: Tender, take award: Award) -> Award {
+  claim if is_lawful(tender, old award) and states_every_gap(tender, old award) {
+    is_lawful(tender, result) and states_every_gap(tender, result)
+  }
+
+  claim result.rank() <= (old award).rank()
+  claim every s in 0..tender.suppliers.size {
+    every units: Quantities {
+      if is_all_from(tender, s, units) and may_award(tender, units) {
+        result.rank() <= awards.check(tender, units).rank()
+      }
+    }
+  }
+
+  var best = award
+  for s in 0..tender.suppliers.size {
+    if all_from(tender, s) is some(units) { best = better_of(tender, best, units) }
+  }
+
+  best
 }
 
 // A trial may stumble on a saving that has nothing to do with its policy, which would then be

@@ -1,7 +1,8 @@
 // Awards that need no search: the split by caps, and ordering every need from one supplier.
 import ./amounts { whole }
 import ./awards { Quantities }
-import ./tenders { Tender }
+import ./bids { Supplier }
+import ./tenders { Part, Tender }
 
 // Says that the caps add up to 100%, and that each supplier gets exactly its cap's share of every
 // need. One that has no cap gets nothing.
@@ -37,20 +38,45 @@ fn split_by(tender: Tender, caps: [Int]) -> Quantities? {
   caps.map(cap => tender.parts.map(part => part.need * cap / whole))
 }
 
-// Says that supplier s gets every need, in the fewest whole packs that also reach the quote's
-// minimum units, and that nothing else is ordered.
+// Says that this is the need, in the fewest whole packs that also reach the quote's minimum units.
+spec fn is_whole_need(supplier: Supplier, part: Part, units: Int) -> Bool {
+  if part.need == 0 { return units == 0 }
+  quote = supplier.quotes.get(part.name) else return false
+  units % quote.pack_size == 0
+    and units - quote.pack_size < max(part.need, quote.minimum_units) <= units
+}
+
+// Says that supplier s gets every need, and that nothing else is ordered.
 pub spec fn is_all_from(tender: Tender, s: Int, units: Quantities) -> Bool {
   0 <= s < tender.suppliers.size
     and units.size == tender.suppliers.size
     and every other, row in units {
       row.size == tender.parts.size and every p, part in tender.parts {
-        if other != s or part.need == 0 {
-          row[p] == 0
-        } else {
-          tender.suppliers[s].quotes.get(part.name) is some(quote)
-            and row[p] % quote.pack_size == 0
-            and row[p] - quote.pack_size < max(part.need, quote.minimum_units) <= row[p]
-        }
+        if other == s { is_whole_need(tender.suppliers[s], part, row[p]) } else { row[p] == 0 }
       }
     }
+}
+
+// Orders every need from supplier s. It's none if s doesn't quote for them all.
+pub fn all_from(tender: Tender, s: Size) -> Quantities? {
+  require s < tender.suppliers.size
+  claim every units: Quantities {
+    if is_all_from(tender, s, units) { result == units }
+  }
+
+  var row = List<Int>()
+  for part in tender.parts { row.push(try whole_need(tender.suppliers[s], part)) }
+  var units = List.filled(tender.suppliers.size, List.filled(tender.parts.size, 0))
+  units[s] = row
+  units
+}
+
+fn whole_need(supplier: Supplier, part: Part) -> Int? {
+  claim every units: Int {
+    if is_whole_need(supplier, part, units) { result == units }
+  }
+
+  if part.need == 0 { return 0 }
+  quote = try supplier.quotes.get(part.name)
+  Int(max(part.need, quote.minimum_units)).round_up(quote.pack_size)
 }
