@@ -9,6 +9,9 @@ import ./coverage { promised_units, source_units, sources_wanted }
 import ./tenders { Tender }
 import ./values
 
+// The positions of some suppliers, in order.
+pub type Panel = List<Size>
+
 // A quote that can be used, with how much of it the draft orders.
 pub data Offer {
   supplier: Size,
@@ -89,7 +92,7 @@ pub type Draft {
 }
 
 // Returns a draft that orders nothing. Given a panel, it has offers from those suppliers alone.
-pub fn Draft.new(tender: Tender, panel: List<Size>? = none) -> Draft {
+pub fn Draft.new(tender: Tender, panel: Panel? = none) -> Draft {
   all_needs = tender.value_of_needs()
   var accounts = tender.suppliers.map(supplier => Account {
     supplier,

@@ -34,7 +34,11 @@ pub fn Mover.take_step(edit self) -> Bool {
 
 // How many new splits a call has tried so far. It counts the work, and not what a Mover records.
 pub spec fn splits_tried() -> Int {
-  Mover.split_again.calls.size + buy_surplus.calls.size + borrow_split.calls.size
+  Mover.split_again.calls.size
+    + buy_surplus.calls.size
+    + borrow_split.calls.size
+    + honor_contracts.calls.size
+    + split_cheaply.calls.size
 }
 
 pub fn Mover.one_in(edit self, n: Int) -> Bool { @rng.below(n) == 0 }
@@ -63,6 +67,68 @@ pub fn Mover.propose(edit self, edit draft: Draft, at: Size) {
 // Splits one part as another award does. The caller has to keep that or undo it.
 pub fn borrow_split(edit draft: Draft, part: Size, other: Quantities) {
   draft.copy_part(part, other)
+}
+
+// Orders what's promised of a part to these suppliers, as far as the caps and its limit allow.
+pub fn honor_contracts(edit draft: Draft, part: Size, is_member: [Bool]) {
+  for at in draft.needs[part].offers.sorted_by(at => -draft.offers[at].promised) {
+    offer = draft.offers[at]
+    if is_member[offer.supplier] { draft.set(at, lawful_rise(draft, offer, offer.promised)) }
+  }
+}
+
+// Adds to a part's orders from these suppliers, the cheapest first, until it's covered and has its
+// sources. It keeps the caps and the part's limit, and ignores minimum orders and discounts.
+pub fn split_cheaply(edit draft: Draft, part: Size, is_member: [Bool]) {
+  members = draft.needs[part].offers.filter(at => is_member[draft.offers[at].supplier])
+  for _ in 0..members.size {
+    need = draft.needs[part]
+    if need.shortage() <= 0 { break }
+
+    // Under a limit, a smaller line would leave too much for the others.
+    enough = need.shortage().ceil_div(max(1, need.max_lines - need.lines))
+    (at, units) = cheapest_rise(
+      draft,
+      members,
+      offer => (offer.units + enough, offer.units + need.shortage()),
+    ) else break
+    draft.set(at, units)
+  }
+
+  source_units = draft.needs[part].source_units
+  for _ in draft.needs[part].sources..draft.needs[part].sources_wanted {
+    (at, units) = cheapest_rise(draft, members, _ => (source_units, source_units)) else break
+    if units >= source_units { draft.set(at, units) }
+  }
+
+  for at in members { trim(edit draft, at, true) }
+}
+
+// `goals` gives the units that would do for an offer, and the most that are of any use. Returns the
+// offer that comes nearest to the first, and then costs least for each useful unit, with its units.
+fn cheapest_rise(draft: Draft, offers: [Size], goals: fn(Offer) -> (Int, Int)) -> (Size, Int)? {
+  var best: (Size, Int)? = none, best_key = (Int.max_value(), 0.0)
+  for at in offers {
+    offer = draft.offers[at]
+    (enough, wanted) = goals(offer)
+    units = lawful_rise(draft, offer, wanted)
+    useful = min(units, wanted) - offer.units
+    if useful <= 0 { continue }
+    added = offer.quote.goods(units)
+      - offer.goods
+      + offer.quote.freight_per_pack * ((units - offer.units) / offer.quote.pack_size)
+    key = (max(0, enough - units), F64(added.units) / F64(useful))
+    if key < best_key { (best, best_key) = ((at, units), key) }
+  }
+
+  best
+}
+
+// How far toward `wanted` an offer can rise, within its supplier's cap and its part's limit.
+fn lawful_rise(draft: Draft, offer: Offer, wanted: Int) -> Int {
+  need = draft.needs[offer.part]
+  if offer.units == 0 and need.lines >= need.max_lines { return 0 }
+  max(offer.units, min(offer.at_least(wanted), units_within_cap(draft, offer)))
 }
 
 fn Mover.choose_units(edit self, draft: Draft, at: Size) -> Int {

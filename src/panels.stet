@@ -6,6 +6,7 @@
 import random { Rng }
 import ./awards { Award, Quantities }
 import ./coverage { promised_units }
+import ./drafts { Panel }
 import ./moves { splits_tried }
 import ./search { Found }
 import ./splits { split_among }
@@ -18,9 +19,6 @@ const least_steps_per_quote = 16  // A shorter search says little about a panel.
 // there were no contracts.
 const best_entries = 20
 const other_entries = 12
-
-// The positions of some suppliers, in order.
-type Panel = List<Size>
 
 data Entry { panel: Panel, award: Award }
 

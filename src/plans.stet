@@ -7,6 +7,7 @@ import ./coverage { serves_as_well, units_of }
 import ./moves { splits_tried }
 import ./panels
 import ./search { Found }
+import ./sketches
 import ./splits { all_from, is_all_from, is_split_by_caps, split_by_caps }
 import ./tenders { Policy, Tender, lifts_only }
 
@@ -72,6 +73,16 @@ fn Budget.search(
   found
 }
 
+// Returns the best sketch, if there's one, as a start for a search.
+fn Budget.sketch(edit self, tender: Tender, steps: Size) -> List<Quantities> {
+  require steps <= @left
+  claim splits_tried() <= old @left - @left <= steps
+
+  sketched = sketches.find(tender, steps, @seed)
+  @left -= sketched.steps_used
+  if sketched.best is some(units) { [units] } else { [] }
+}
+
 fn Budget.adjust(edit self, tender: Tender, award: Award, trial: Trial, steps: Size) -> Quantities {
   require steps <= @left
   claim splits_tried() <= old @left - @left <= steps
@@ -116,8 +127,9 @@ pub fn make(tender: Tender, steps: Size = default_steps, seed: u64 = 0) -> Plan 
 
   policies = tender.policies()
   var budget = Budget { left: steps, seed, tries_panels: tender.has_limits() }
-  first_steps = if policies.is_empty() { steps } else { steps - steps / 5 * 3 }
-  first = budget.search(tender, [], first_steps)
+  later_steps = if policies.is_empty() { 0 } else { steps / 5 * 3 }
+  starts = budget.sketch(tender, (steps - later_steps) / 4)
+  first = budget.search(tender, starts, budget.left - later_steps)
   var award = first.award
 
   var trials = policies.map(policy => Trial.new(tender, [policy], first))

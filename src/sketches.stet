@@ -1,0 +1,118 @@
+// Finds a rough award quickly, by choosing among sets of suppliers.
+//
+// The search's moves change a part or two, so they seldom close an account that has hundreds of
+// lines. A sketch takes a panel as given, and buys each part from its cheapest members. That takes
+// about a step for each part, so even a large tender can try many panels.
+import ./awards { Quantities, Rank }
+import ./drafts { Draft, Panel }
+import ./moves { Mover, honor_contracts, split_cheaply, splits_tried }
+import ./tenders { Tender }
+
+pub data Sketched {
+  best: Quantities?,  // It's lawful. It's none if no panel did better than ordering nothing.
+  steps_used: Size,
+}
+
+const max_panels = 4096  // Listing panels takes time and memory, but no steps.
+
+data Entry { panel: Panel, rank: Rank }
+
+type Survey {
+  draft: Draft,
+  mover: Mover,
+  limit: Size,
+  best_rank: Rank,
+  best: Quantities? = none,
+  entries: List<Entry>,  // The sketches whose panels may still have untried neighbors.
+  tried: Set<Panel> = Set(),
+}
+
+pub fn find(tender: Tender, steps: Size, seed: u64) -> Sketched {
+  claim splits_tried() <= result.steps_used <= steps
+  claim terminates
+  claim never uses Draft.set except [honor_contracts, split_cheaply, Draft.clear_account]
+
+  draft = Draft.new(tender)
+  var survey = Survey {
+    mover: Mover.new(seed, steps),
+    limit: min(tender.limits.max_suppliers else Int.max_value(), tender.suppliers.size),
+    best_rank: draft.rank(),
+    entries: [Entry { panel: [], rank: draft.rank() }],
+    draft,
+  }
+
+  if survey.limit == tender.suppliers.size {
+    _ = survey.enter(List.filled_by(survey.limit, s => Size(s)))
+  }
+
+  for _ in 0..2 * max_panels {
+    if not survey.has_room() { break }
+    at = survey.entries.find_min_by(entry => entry.rank) else break
+    survey.try_neighbors(survey.entries.swap_remove(at))
+  }
+
+  Sketched { best: survey.best, steps_used: steps - survey.mover.steps_left }
+}
+
+fn Survey.has_room(self) -> Bool {
+  @tried.size < max_panels and @mover.steps_left >= @draft.needs.size
+}
+
+// Stops at the first neighbor that's better, and leaves the rest for later.
+fn Survey.try_neighbors(edit self, take entry: Entry) {
+  claim splits_tried() <= old @mover.steps_left - @mover.steps_left
+
+  for panel in @neighbors(entry.panel) {
+    if not @has_room() { return }
+    if @enter(panel) is some(rank) and rank < entry.rank {
+      @entries.push(entry)
+      return
+    }
+  }
+}
+
+// The panels that drop one supplier, then those that add one, and then those that swap one.
+fn Survey.neighbors(edit self, panel: Panel) -> List<Panel> {
+  claim @mover.steps_left == old @mover.steps_left
+
+  var smaller = panel.map(leaver => panel.filter(s => s != leaver))
+  var others = List.filled_by(@draft.accounts.size, s => Size(s)).filter(s => not panel.has(s))
+  @mover.rng.shuffle(edit smaller)
+  @mover.rng.shuffle(edit others)
+  bases = if panel.size < @limit { [copy panel] + smaller } else { copy smaller }
+  smaller + bases.flat_map(base => others.map(newcomer => (base + [newcomer]).sorted()))
+}
+
+// Sketches a panel and returns its rank, unless it has been tried or gives no lawful award.
+fn Survey.enter(edit self, panel: Panel) -> Rank? {
+  claim splits_tried() <= old @mover.steps_left - @mover.steps_left
+
+  if not @tried.add(panel) { return none }
+  @sketch(panel)
+  used = panel.filter(s => @draft.accounts[s].lines > 0)
+  rank = @draft.rank()
+  @entries.push(Entry { panel: used, rank })
+  if not @draft.is_lawful() { return none }
+  if rank < @best_rank { (@best, @best_rank) = (@draft.quantities(), rank) }
+  rank
+}
+
+// Contracts get the first call on a supplier's cap, and then the parts that have the least choice.
+fn Survey.sketch(edit self, panel: Panel) {
+  claim splits_tried() <= old @mover.steps_left - @mover.steps_left
+
+  for s in 0..@draft.accounts.size { @draft.clear_account(s) }
+  is_member = List.filled_by(@draft.accounts.size, s => panel.has(s))
+  var parts = List.filled_by(@draft.needs.size, p => Size(p))
+  for part in parts {
+    if not @draft.needs[part].offers.any(at => @draft.offers[at].promised > 0) { continue }
+    if @mover.take_step() { honor_contracts(edit @draft, part, is_member) }
+  }
+
+  parts.sort_by_int(p => @draft.needs[p].offers.count(at => is_member[@draft.offers[at].supplier]))
+  for part in parts {
+    if @mover.take_step() { split_cheaply(edit @draft, part, is_member) }
+  }
+
+  @draft.keep()
+}
