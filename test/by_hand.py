@@ -32,9 +32,24 @@ def freight_cases():
     yield complete(dear_freight(1200, {"critical": True}), 1_280_001)
 
 
+def cover_cases():
+    def limited(count, bidders, limit, quotes):
+        return tender(count, [supplier(f"s{s}", count, lambda p: quotes(s, p) and {"price": 10})
+                              for s in range(bidders)], max_suppliers=limit)
+
+    terms = limited(200, 8, 3, lambda s, p: p % 3 == s if s < 3 else p * s % 17 < 9)
+    terms, steps, is_complete = complete(terms, 200_000)
+    yield terms, steps, lambda award: is_complete(award) and award.added == {
+        "Limit on suppliers in all": (0, 0, 0, 0)}
+
+    # The last five suppliers each quote twice as many parts as the others, but none of p0 to p4.
+    terms = limited(5000, 10, 5, lambda s, p: p % 5 == s if s < 5 else p >= 5 and (p // 5 + s) % 5 < 2)
+    yield complete(terms, 5_000_000)
+
+
 def check(seeds):
     runs = [(f"{cases.__name__} {at}", *case, seed)
-            for cases in [freight_cases]
+            for cases in [freight_cases, cover_cases]
             for at, case in enumerate(cases()) for seed in seeds]
     awards = audit_all((tender, steps, seed) for _, tender, steps, _, seed in runs)
     misses = [(name, seed, float(award.cost))
