@@ -207,6 +207,47 @@ test "a panel whose caps add up to 100% leaves no need uncovered" {
   expect award.is_complete() and award.cost() <= 50_132.04
 }
 
+// A hidden set of suppliers shares out every need, and the others bid low for most of them. The
+// budget is what the default comes to for each of 500,000 parts.
+test "every need is covered if some allowed set of up to ten suppliers can" (seed: u64) {
+  var rng = random.new(seed), parts = List<Part>()
+  var suppliers = List.filled_by(rng.between(2, 10), s => Supplier {
+    name: "{s}",
+    quotes: Map(),
+    freight: Money(rng.below(100)),
+  })
+
+  limit = rng.between(1, suppliers.size - 1)
+  for p in 0..30 {
+    part = Part { name: "{p}", need: rng.between(0, 100) }
+    var left = Int(part.need)
+    while left > 0 {
+      edit quote = suppliers[rng.below(limit)].quotes.get_or_insert(part.name, Quote {
+        price: 10,
+        capacity: 0,
+        pack_size: rng.between(1, 9),
+      })
+
+      units = rng.between(1, left).round_up(quote.pack_size)
+      quote.capacity += units
+      quote.minimum_units = rng.between(0, quote.capacity)
+      left -= units
+    }
+
+    for edit other in suppliers[limit..] {
+      if rng.chance(0.6) {
+        other.quotes[part.name] = Quote { price: 9, capacity: rng.below(150) }
+      }
+    }
+
+    parts.push(part)
+  }
+
+  rng.shuffle(edit suppliers)
+  tender = Tender.new(parts, suppliers, limits: Limits { max_suppliers: limit })
+  expect make(tender, 40 * parts.size, seed).award.is_complete()
+}
+
 test "a tender with no parts, or no suppliers, gets an empty award" {
   expect make(Tender.new([], [])).award.is_complete()
   unwanted = Tender.new([Part { name: "seal", need: 5, is_critical: true }], [])
