@@ -24,6 +24,8 @@
 12. On any budget and seed, my award is no worse than ordering every need from one supplier, if I could
     place that. There, each need is rounded up to whole packs and to the quote's minimum units, and a
     need of zero isn't ordered.
+13. With up to ten suppliers, no minimum orders and no policy but `max_suppliers`, the default budget
+    covers every need whenever some allowed set of suppliers can.
 
 ## Other rules
 - Shares are of the need, and not of the money spent. A part's cap and a contract are percentages of
@@ -46,7 +48,7 @@
   a price break or a discount lowers the total. The surplus counts as worth nothing, and has no limit
   where a need or a policy calls for it. Of two awards that tie, either may be given, even one with surplus.
 - A second source has at least 10% of the part's need, unless the buyer sets another share.
-- Beyond rule 8, the search only tries to cover a need, and states what it leaves.
+- Beyond rules 8, 12 and 13, the search only tries to cover a need, and states what it leaves.
 - If lifting a policy would allow the split in rule 8, that split counts in working out the policy's cost.
 - If any row of the policies' table shows 0.00 with no note on gaps, the report's last line warns that
   the policy may still have a cost. Otherwise there's no such line.

@@ -13,7 +13,8 @@ pub data Sketched {
   steps_used: Size,
 }
 
-const max_panels = 4096  // Listing panels takes time and memory, but no steps.
+const max_panels = 4096            // Listing panels takes time and memory, but no steps.
+const max_bidders_to_compare = 10  // They make at most 252 panels of one size.
 
 data Entry { panel: Panel, rank: Rank }
 
@@ -41,8 +42,8 @@ pub fn find(tender: Tender, steps: Size, seed: u64) -> Sketched {
     draft,
   }
 
-  if survey.limit == tender.suppliers.size {
-    _ = survey.enter(List.filled_by(survey.limit, s => Size(s)))
+  if survey.has_room() and widest_panel(survey.draft, survey.limit) is some(panel) {
+    _ = survey.enter(panel)
   }
 
   for _ in 0..2 * max_panels {
@@ -52,6 +53,30 @@ pub fn find(tender: Tender, steps: Size, seed: u64) -> Sketched {
   }
 
   Sketched { best: survey.best, steps_used: steps - survey.mover.steps_left }
+}
+
+// The panel of this size whose quotes could cover the most. It may be many swaps away from any
+// other that comes close, so they're all compared. It's none if there are too many.
+fn widest_panel(draft: Draft, size: Size) -> Panel? {
+  everyone = List.filled_by(draft.accounts.size, s => Size(s))
+  if size == everyone.size { return everyone }
+  if everyone.size > max_bidders_to_compare { return none }
+
+  panels = List.filled_by(1 << everyone.size, bits => everyone.filter(s => (bits >> s) % 2 == 1))
+  panels.filter(panel => panel.size == size).min_by(panel => out_of_reach(draft, panel))
+}
+
+// How many units of the needs this panel's quotes can't stretch to.
+fn out_of_reach(draft: Draft, panel: Panel) -> Int {
+  draft.needs.sum(need => {
+    offered = need.offers.sum(at => if panel.has(draft.offers[at].supplier) {
+      draft.offers[at].most
+    } else {
+      0
+    })
+
+    max(0, need.units - offered)
+  })
 }
 
 fn Survey.has_room(self) -> Bool {
