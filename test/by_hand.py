@@ -20,6 +20,32 @@ def complete(tender, most, steps=DEFAULT_STEPS):
     return tender, steps, lambda award: not any(lacks(tender, award.orders)) and award.cost <= most
 
 
+def minimum_cases():
+    def acme(count, first=0):
+        return supplier("Acme", count, lambda p: p >= first and {"price": 9})
+
+    def bell(count, promised=50):
+        return supplier("Bell", count, lambda p: {
+            "price": 10, "breaks": [{"from": 100, "price": 8}], "promised_share": promised * (p == 0)},
+            minimum_order=850 * count)
+
+    def uneven(name, count, even, odd, promised_part, **terms):
+        return supplier(name, count, lambda p: {
+            "price": odd if p % 2 else even, "promised_share": 50 * (p == promised_part)}, **terms)
+
+    yield complete(tender(8, [acme(8), bell(8)]), 6980)
+    yield complete(tender(200, [acme(200), bell(200)]), 170_540)
+    yield tender(8, [bell(8)]), DEFAULT_STEPS, lambda award: (
+        award.cost == 6970 and sorted(award.orders[0].values()) == [99] * 3 + [100] * 5)
+    yield complete(tender(8, [acme(8, first=1), bell(8, promised=0)]), 6980)
+    yield complete(tender(60, [uneven("Acme", 60, 8, 10, 1, minimum_order=28_800),
+                               uneven("Bell", 60, 10, 8, 0, minimum_order=28_800)],
+                          max_suppliers_per_part=1), 60_000)
+    yield complete(tender(200, [uneven("Acme", 200, 10, 10, None),
+                                uneven("Bell", 200, 10, 12, 1, minimum_order=69_000, share_cap=30)]),
+                   212_000)
+
+
 def freight_cases():
     def dear_freight(count, first_part):
         suppliers = [supplier(f"s{s}", count, lambda p: {"price": 10 if p % 6 == s else 10.1},
@@ -49,7 +75,7 @@ def cover_cases():
 
 def check(seeds):
     runs = [(f"{cases.__name__} {at}", *case, seed)
-            for cases in [freight_cases, cover_cases]
+            for cases in [minimum_cases, freight_cases, cover_cases]
             for at, case in enumerate(cases()) for seed in seeds]
     awards = audit_all((tender, steps, seed) for _, tender, steps, _, seed in runs)
     misses = [(name, seed, float(award.cost))
