@@ -6,7 +6,7 @@ import math
 import random
 from fractions import Fraction
 
-from audit import check_limits, needs_table, order_table, totals_table
+from audit import check_limits, last_reached, needs_table, order_table, totals_table
 from by_hand import supplier, tender
 from policy_costs import audit_all, gaps
 
@@ -78,6 +78,88 @@ def dear_freight(rng, count):
     return terms, orders
 
 
+def with_minimums(rng, terms, orders):
+    """Sets each minimum order at or just under the planted goods."""
+    for bidder, bought in zip(terms["suppliers"], orders):
+        goods = 0
+        for name, units in bought.items():
+            quote = bidder["quotes"][name]
+            goods += units * last_reached(quote.get("breaks", []), units, "price", quote["price"])
+        bidder["minimum_order"] = math.floor(goods * rng.choice([0.97, 0.99, 0.999]))
+    return terms, orders
+
+
+def depend_on(rng, terms, s, bought):
+    """Makes a contract, or else a need, depend on supplier s."""
+    name = rng.choice(list(bought))
+    if rng.random() < 0.6:
+        terms["suppliers"][s]["quotes"][name]["promised_share"] = 50
+    else:
+        for other in terms["suppliers"][:s] + terms["suppliers"][s + 1:]:
+            if name in other["quotes"]:
+                other["quotes"][name]["capacity"] = terms["parts"][int(name[1:])]["need"] - bought[name]
+
+
+def minimum_past_breaks(rng, count):
+    """Whole needs reach price breaks, and so fall short of the minimum. There may be no other bidder."""
+    needs, packs = [rng.randint(2, 20) * 100 for _ in range(count)], rng.choice([[1], [1, 5, 10]])
+    prices = [rng.uniform(5, 50) for _ in needs]
+
+    def with_breaks(p):
+        tiers = [(needs[p] // 4, 0.98), (needs[p] * rng.choice([19, 20, 20]) // 20, rng.uniform(0.6, 0.85))]
+        return {"price": round(prices[p], 2), "capacity": needs[p], "pack_size": rng.choice(packs),
+                "breaks": [{"from": units, "price": round(prices[p] * rate, 2)} for units, rate in tiers]}
+
+    suppliers = [supplier("Bell", count, with_breaks)] + [
+        supplier(f"s{s}", count, lambda p: {"price": near(rng, 0.8 * prices[p], 0.1), "capacity": needs[p]})
+        for s in range(rng.choice([0, 1, 1, 5]))]
+    terms, orders = tender(count, suppliers, lambda p: {"need": needs[p]}), [{} for _ in suppliers]
+    share = rng.choice([0.3, 0.7, 1])
+    for need, (name, quote) in zip(needs, suppliers[0]["quotes"].items()):
+        below = (quote["breaks"][1]["from"] - 1) // quote["pack_size"] * quote["pack_size"]
+        orders[0][name] = below if rng.random() < share else need
+        if len(suppliers) > 1 and orders[0][name] < need:
+            orders[1][name] = need - orders[0][name]
+    depend_on(rng, terms, 0, orders[0])
+    with_minimums(rng, terms, orders[:1])
+    return terms, orders
+
+
+def minimums_under_limit(rng, count):
+    """A part may have one supplier, and each reaches its minimum only by the parts that it's dear for."""
+    needs = [rng.randint(2, 20) * 10 for _ in range(count)]
+    prices, spread = [rng.uniform(5, 50) for _ in needs], rng.choice([0.03, 0.2])
+    suppliers = [supplier(f"s{s}", count, lambda p: {"price": near(rng, prices[p], spread), "capacity": needs[p]})
+                 for s in range(rng.randint(2, 5))]
+    terms = tender(count, suppliers, lambda p: {"need": needs[p]}, max_suppliers_per_part=1)
+    orders = [{} for _ in suppliers]
+    for p, need in enumerate(needs):
+        dearest = max(range(len(suppliers)), key=lambda s: suppliers[s]["quotes"][f"p{p}"]["price"])
+        orders[p if p < len(suppliers) else dearest][f"p{p}"] = need
+    for s, bought in enumerate(orders):
+        depend_on(rng, terms, s, bought)
+    return with_minimums(rng, terms, orders)
+
+
+def minimums_under_caps(rng, count):
+    """A capped supplier reaches its minimum only by the parts that it's dearest for, beside their value."""
+    needs = [rng.randint(2, 20) * 10 for _ in range(count)]
+    values, capped = [round(rng.uniform(5, 50), 2) for _ in needs], rng.randint(1, 3)
+    suppliers = [supplier(f"s{s}", count, lambda p: {
+        "price": round(values[p] * rng.uniform(1, 1.3), 2), "capacity": needs[p]}) for s in range(capped)]
+    suppliers.append(supplier("Acme", count, lambda p: {"price": values[p], "capacity": needs[p]}))
+    terms = tender(count, suppliers, lambda p: {"need": needs[p]})
+    total, left, orders = sum(need * value for need, value in zip(needs, values)), set(range(count)), []
+    for bidder in suppliers[:capped]:
+        own = sorted(left, key=lambda p: -bidder["quotes"][f"p{p}"]["price"] / values[p])[:count // 4]
+        left -= set(own)
+        bidder["share_cap"] = math.ceil(10_000 * sum(needs[p] * values[p] for p in own) / total + 0.01) / 100
+        bidder["quotes"][f"p{rng.choice(own)}"]["promised_share"] = 50
+        orders.append({f"p{p}": needs[p] for p in own})
+    with_minimums(rng, terms, orders)
+    return terms, orders + [{f"p{p}": needs[p] for p in left}]
+
+
 def check(kind, seeds, sizes, steps):
     cases = [kind(random.Random(seed), sizes[seed % len(sizes)]) for seed in seeds]
     awards = audit_all((terms, steps, seed) for seed, (terms, _) in zip(seeds, cases))
@@ -91,3 +173,5 @@ def check(kind, seeds, sizes, steps):
 
 if __name__ == "__main__":
     check(dear_freight, range(12), [300, 600], 5_000_000)
+    for kind in [minimum_past_breaks, minimums_under_limit, minimums_under_caps]:
+        check(kind, range(12), [10, 60, 200], 5_000_000)
