@@ -43,6 +43,8 @@
   was allowed two suppliers still is when its second source is lifted.
 - A limit on suppliers may be above the number of bidders. One that's `null` isn't set, as with a cap.
   A critical part whose own limit is 1 is refused by name, even if its need is zero.
+- A supplier whose minimum order can be reached isn't shut out while a contract or a need depends on it,
+  as far as the search can find a way. That may mean stopping a line just short of a price break.
 - A contract is binding, so it's honored even if that takes surplus, which is shown.
 - An award may also buy surplus if a pack size, a minimum or another policy calls for it, or if reaching
   a price break or a discount lowers the total. The surplus counts as worth nothing, and has no limit

@@ -197,9 +197,14 @@ pub fn Draft.has_room_for(self, at: Size) -> Bool {
 
 // An offer's own limits always hold, but the totals can be out of bounds for a while.
 pub fn Draft.is_lawful(self) -> Bool {
+  @keeps_limits() and not @accounts.any(account => account.is_below_minimum())
+}
+
+// True if it's lawful, apart from any minimum orders.
+pub fn Draft.keeps_limits(self) -> Bool {
   @spare_accounts >= 0
     and @excess_lines == 0
-    and not @accounts.any(account => account.is_over_cap() or account.is_below_minimum())
+    and not @accounts.any(account => account.is_over_cap())
 }
 
 // The most units that each bit of extra room in a supplier's cap could cover. It's 0 if no cap is

@@ -79,8 +79,9 @@ pub fn honor_contracts(edit draft: Draft, part: Size, is_member: [Bool]) {
 
 // Adds to a part's orders from these suppliers, the cheapest first, until it's covered and has its
 // sources. It keeps the caps and the part's limit, and ignores minimum orders and discounts.
-pub fn split_cheaply(edit draft: Draft, part: Size, is_member: [Bool]) {
-  members = draft.needs[part].offers.filter(at => is_member[draft.offers[at].supplier])
+pub fn split_cheaply(edit draft: Draft, part: Size, is_member: [Bool], except: Size? = none) {
+  members =
+    draft.needs[part].offers.filter(at => is_member[draft.offers[at].supplier] and at != except)
   for _ in 0..members.size {
     need = draft.needs[part]
     if need.shortage() <= 0 { break }
@@ -102,6 +103,19 @@ pub fn split_cheaply(edit draft: Draft, part: Size, is_member: [Bool]) {
   }
 
   for at in members { trim(edit draft, at, true) }
+}
+
+// Sets one offer, and has the cheapest of these suppliers make up the difference.
+pub fn split_around(edit draft: Draft, at: Size, units: Int, is_member: [Bool]) {
+  draft.set(at, units)
+  part = draft.offers[at].part
+  for k in 0..draft.needs[part].offers.size {
+    other = draft.needs[part].offers[k]
+    is_in_the_way = draft.needs[part].lines > draft.needs[part].max_lines
+    if is_in_the_way and other != at and draft.offers[other].promised == 0 { draft.set(other, 0) }
+  }
+
+  split_cheaply(edit draft, part, is_member, at)
 }
 
 // `goals` gives the units that would do for an offer, and the most that are of any use. Returns the
@@ -164,13 +178,13 @@ fn Mover.choose_units(edit self, draft: Draft, at: Size) -> Int {
 fn Mover.few(edit self) -> Int { @rng.between(1, @rng.between(1, 8)) }
 
 // The smallest order that would add about this much to the supplier's goods, or take it off.
-fn units_to_add_goods(offer: Offer, goods: Money) -> Int {
+pub fn units_to_add_goods(offer: Offer, goods: Money) -> Int {
   price = offer.quote.unit_price(offer.units)
   offer.at_least(offer.units + (goods.units * 100).ceil_div(price.units))
 }
 
 // The largest order that the supplier's cap has room for.
-fn units_within_cap(draft: Draft, offer: Offer) -> Int {
+pub fn units_within_cap(draft: Draft, offer: Offer) -> Int {
   account = draft.accounts[offer.supplier]
   room = (account.max_value - account.value).floor_div(draft.needs[offer.part].unit_value)
   offer.at_most(offer.units + min(room, offer.most))
@@ -251,7 +265,7 @@ fn Mover.repair(edit self, edit draft: Draft) {
   }
 }
 
-fn buy_surplus(edit draft: Draft, at: Size, units: Int) { draft.set(at, units) }
+pub fn buy_surplus(edit draft: Draft, at: Size, units: Int) { draft.set(at, units) }
 
 // Finds a supplier whose totals are wrong, and returns an offer with the units that would help.
 fn Mover.choose_repair(edit self, draft: Draft, remedy: Remedy) -> (Size, Int)? {

@@ -5,6 +5,7 @@
 // about a step for each part, so even a large tender can try many panels.
 import ./awards { Quantities, Rank }
 import ./drafts { Draft, Panel }
+import ./minimums
 import ./moves { Mover, honor_contracts, split_cheaply, splits_tried }
 import ./tenders { Tender }
 
@@ -22,6 +23,7 @@ type Survey {
   draft: Draft,
   mover: Mover,
   limit: Size,
+  steps_for_minimums: Size,
   best_rank: Rank,
   best: Quantities? = none,
   entries: List<Entry>,  // The sketches whose panels may still have untried neighbors.
@@ -31,12 +33,19 @@ type Survey {
 pub fn find(tender: Tender, steps: Size, seed: u64) -> Sketched {
   claim splits_tried() <= result.steps_used <= steps
   claim terminates
-  claim never uses Draft.set except [honor_contracts, split_cheaply, Draft.clear_account]
+  claim never uses Draft.set except [
+    honor_contracts,
+    split_cheaply,
+    moves.split_around,
+    moves.buy_surplus,
+    Draft.clear_account,
+  ]
 
   draft = Draft.new(tender)
   var survey = Survey {
     mover: Mover.new(seed, steps),
     limit: min(tender.limits.max_suppliers else Int.max_value(), tender.suppliers.size),
+    steps_for_minimums: steps - steps / 4,
     best_rank: draft.rank(),
     entries: [Entry { panel: [], rank: draft.rank() }],
     draft,
@@ -116,9 +125,12 @@ fn Survey.enter(edit self, panel: Panel) -> Rank? {
   @sketch(panel)
   used = panel.filter(s => @draft.accounts[s].lines > 0)
   rank = @draft.rank()
+  if rank < @best_rank {
+    if not @draft.is_lawful() { return none }
+    (@best, @best_rank) = (@draft.quantities(), rank)
+  }
+
   @entries.push(Entry { panel: used, rank })
-  if not @draft.is_lawful() { return none }
-  if rank < @best_rank { (@best, @best_rank) = (@draft.quantities(), rank) }
   rank
 }
 
@@ -140,4 +152,14 @@ fn Survey.sketch(edit self, panel: Panel) {
   }
 
   @draft.keep()
+
+  // Reaching a minimum seldom makes a sketch better, so it's tried only for a new leader. It gets
+  // longer if a gap depends on it, but never all the steps, since a failure uses whatever it's
+  // given.
+  if @draft.rank() < @best_rank {
+    steps_before = @mover.steps_left
+    steps_per_offer = if @draft.gaps < @best_rank.gaps { 1000 } else { 100 }
+    minimums.reach(edit @draft, edit @mover, is_member, steps_per_offer, @steps_for_minimums / 2)
+    @steps_for_minimums = max(0, @steps_for_minimums - (steps_before - @mover.steps_left))
+  }
 }
