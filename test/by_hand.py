@@ -73,9 +73,24 @@ def cover_cases():
     yield complete(terms, 5_000_000)
 
 
+def figure_cases():
+    def one_contract(count):
+        return tender(count, [
+            supplier("Acme", count, lambda p: {"price": 10}),
+            supplier("Bell", count, lambda p: {"price": 10.05}),
+            supplier("Cole", count, lambda p: {"price": 9.9, "promised_share": 30 * (p == 0)},
+                     freight=50 * count)], lambda p: {"critical": 0 < p <= count // 4})
+
+    contract = "Contract with Cole for p0"
+    yield one_contract(200), DEFAULT_STEPS, lambda award: (
+        award.cost == 208_050 and award.added[contract] == (0, 0, 0, 8025)
+        and award.added["All of these together"] == (0, 0, 0, 8050))
+    yield one_contract(60), DEFAULT_STEPS, lambda award: award.added[contract] == (0, 0, 0, 2407.5)
+
+
 def check(seeds):
     runs = [(f"{cases.__name__} {at}", *case, seed)
-            for cases in [minimum_cases, freight_cases, cover_cases]
+            for cases in [minimum_cases, freight_cases, cover_cases, figure_cases]
             for at, case in enumerate(cases()) for seed in seeds]
     awards = audit_all((tender, steps, seed) for _, tender, steps, _, seed in runs)
     misses = [(name, seed, float(award.cost))
