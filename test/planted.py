@@ -8,7 +8,7 @@ from fractions import Fraction
 
 from audit import check_limits, last_reached, needs_table, order_table, totals_table
 from by_hand import supplier, tender
-from policy_costs import audit_all, gaps
+from policy_costs import audit_all, gaps, lifted
 
 
 def rank(terms, orders):
@@ -25,15 +25,17 @@ def rank(terms, orders):
 def cheapest_first(terms, chosen):
     """Buys each part from the cheapest of these suppliers, and returns the rough cost and the orders.
 
-    It knows only of prices, capacities, freight and second sources. A shortage costs infinitely much.
+    It knows only of prices, capacities, freight, second sources and contracts for a whole need.
+    A gap costs infinitely much.
     """
     suppliers = terms["suppliers"]
     orders, cost = [{} for _ in suppliers], sum(suppliers[s].get("freight", 0) for s in chosen)
     for part in terms["parts"]:
         name, left = part["name"], part["need"]
         most = left - math.ceil(left / 10) if part.get("critical") else left
-        for price, s in sorted((suppliers[s]["quotes"][name]["price"], s)
-                               for s in chosen if name in suppliers[s]["quotes"]):
+        bidders = [s for s, bidder in enumerate(suppliers) if name in bidder["quotes"]]
+        bidders = [s for s in bidders if suppliers[s]["quotes"][name].get("promised_share")] or bidders
+        for price, s in sorted((suppliers[s]["quotes"][name]["price"], s) for s in bidders if s in chosen):
             if units := min(left, most, suppliers[s]["quotes"][name]["capacity"]):
                 orders[s][name], left, cost = units, left - units, cost + units * price
         if left:
@@ -172,6 +174,44 @@ def check(kind, seeds, sizes, steps, margin=0):
     assert not misses, (kind.__name__, len(misses), misses)
 
 
+def sole_reason(rng, count, reason):
+    """One of many policies is the only reason to pay Cole's freight. Returns the tender and its row."""
+    needs, prices = [rng.randint(2, 20) * 10 for _ in range(count)], [rng.uniform(5, 50) for _ in range(count)]
+    total = sum(need * price for need, price in zip(needs, prices))
+    suppliers = [supplier(name, count, lambda p: {"price": near(rng, prices[p], 0.02), "capacity": needs[p]},
+                          freight=round(total * rng.uniform(*freight)))
+                 for name, freight in [("Acme", (0, 0.01)), ("Bell", (0, 0.01)), ("Cole", (0.03, 0.05)),
+                                       ("Dale", (0.03, 0.05)), ("Eden", (0, 0.02))]]
+    terms = tender(count, suppliers, lambda p: {"need": needs[p], "critical": p > 1 and rng.random() < 0.25})
+    part, (acme, bell, cole, dale, eden) = terms["parts"][0], (bidder["quotes"] for bidder in suppliers)
+    dale["p1"]["promised_share"] = rng.choice([0, 100])
+    del dale["p0"], eden["p0"]
+    if reason == "Contract with Cole":
+        cole["p0"]["promised_share"] = 30
+    elif reason == "Limit on suppliers":
+        part["max_suppliers"] = 1
+        acme["p0"]["capacity"] = bell["p0"]["capacity"] = needs[0] // 2
+    else:
+        del bell["p0"]
+        part.update({"critical": True} if reason == "Second source" else {"share_cap": 60})
+    return terms, f"{reason} for p0"
+
+
+def check_figures(seeds, sizes, steps):
+    """A policy adds at least the difference from the best award that the buyer can find without it."""
+    reasons = ["Contract with Cole", "Second source", "Share cap", "Limit on suppliers"]
+    cases = [sole_reason(random.Random(seed), sizes[seed % len(sizes)], reasons[seed % 4]) for seed in seeds]
+    awards = audit_all((terms, steps, seed) for seed, (terms, _) in zip(seeds, cases))
+    misses = []
+    for seed, (terms, policy), award in zip(seeds, cases, awards):
+        for row in [policy, "All of these together"]:
+            relaxed = lifted(terms, row)
+            saving = award.cost - rank(relaxed, best_of_few(relaxed, 4))[3]
+            if award.added[row] < (0, 0, 0, saving):
+                misses.append((seed, row, float(award.added[row][3]), float(saving)))
+    assert not misses, (len(misses), misses)
+
+
 if __name__ == "__main__":
     check(dear_freight, range(12), [300, 600], 5_000_000)
     check(minimums_under_limit, range(12), [10, 60, 200], 5_000_000)
@@ -179,3 +219,4 @@ if __name__ == "__main__":
 
     # Which lines stop short of their breaks is a knapsack problem, where the best may be missed.
     check(minimum_past_breaks, range(12), [10, 60, 200], 5_000_000, margin=0.001)
+    check_figures(range(12), [60, 200, 400], 5_000_000)
