@@ -20,6 +20,15 @@ pub data Gaps { owed: Int = 0, uncovered: Int = 0, missing_sources: Int = 0 }
 pub Rank is Ordered
 pub Gaps is Ordered
 
+// Any of the differences may be negative.
+pub fn Gaps.less(self, other: Gaps) -> Gaps {
+  Gaps {
+    owed: @owed - other.owed,
+    uncovered: @uncovered - other.uncovered,
+    missing_sources: @missing_sources - other.missing_sources,
+  }
+}
+
 pub fn Award.rank(self) -> Rank { Rank { gaps: @gaps(), cost: @cost() } }
 
 pub fn Award.gaps(self) -> Gaps {

@@ -228,6 +228,16 @@ pub fn Draft.rank(self) -> Rank {
   Rank { gaps: @gaps, cost: @accounts.sum(account => account.bill) }
 }
 
+// It leaves out contracts that have no offer, since nothing can narrow those.
+pub fn Draft.gaps_of(self, part: Size) -> Gaps {
+  need = @needs[part]
+  Gaps {
+    owed: need.offers.sum(at => max(0, @offers[at].promised - @offers[at].units)),
+    uncovered: max(0, need.shortage()),
+    missing_sources: max(0, need.sources_wanted - need.sources),
+  }
+}
+
 pub fn Draft.quantities(self) -> Quantities {
   var units = List.filled(@accounts.size, List.filled(@needs.size, 0))
   for offer in @offers { units[offer.supplier][offer.part] = offer.units }

@@ -7,7 +7,7 @@ import ./coverage { serves_as_well, units_of }
 import ./moves { splits_tried }
 import ./panels
 import ./search { Found }
-import ./sketches
+import ./sketches { Sketched }
 import ./splits { all_from, is_all_from, is_split_by_caps, split_by_caps }
 import ./tenders { Policy, Tender, lifts_only }
 
@@ -36,17 +36,34 @@ pub data Plan {
 }
 
 // The search for an award with some policies lifted.
-data Trial { lifted: List<Policy>, best: Quantities }
+data Trial {
+  lifted: List<Policy>,
+  best: Quantities,
+  // If true, lifting these may reshape the whole award, and not just one part of it.
+  is_wide: Bool,
+}
 
 // A policy may be all that keeps a supplier on the panel, or off it. A trial can be too short to
 // choose another, so it starts from the best of those that the first search tried.
-fn Trial.new(tender: Tender, lifted: [Policy], first: Found) -> Trial {
+fn Trial.new(tender: Tender, lifted: [Policy], first: Found, deciding_parts: Set<Size>) -> Trial {
   claim result.lifted == lifted
   claim if succeeds { splits_tried() == 0 }
 
-  if first.runners_up.is_empty() { return Trial { lifted, best: first.award.quantities() } }
+  is_wide = match lifted {
+    [:contract(_, p) | :part_cap(p) | :second_source(p) | :own_limit(p)] => deciding_parts.has(p)
+    else => true
+  }
+
+  if first.runners_up.is_empty() {
+    return Trial { lifted, best: first.award.quantities(), is_wide }
+  }
+
   starts = [first.award.quantities()] + first.runners_up
-  Trial { lifted, best: search.find(tender.without(lifted), starts, 0, 0).award.quantities() }
+  Trial {
+    lifted,
+    best: search.find(tender.without(lifted), starts, 0, 0).award.quantities(),
+    is_wide,
+  }
 }
 
 type Budget { left: Size, seed: u64, tries_panels: Bool }
@@ -73,14 +90,13 @@ fn Budget.search(
   found
 }
 
-// Returns the best sketch, if there's one, as a start for a search.
-fn Budget.sketch(edit self, tender: Tender, steps: Size) -> List<Quantities> {
+fn Budget.sketch(edit self, tender: Tender, steps: Size) -> Sketched {
   require steps <= @left
   claim splits_tried() <= old @left - @left <= steps
 
   sketched = sketches.find(tender, steps, @seed)
   @left -= sketched.steps_used
-  if sketched.best is some(units) { [units] } else { [] }
+  sketched
 }
 
 fn Budget.adjust(edit self, tender: Tender, award: Award, trial: Trial, steps: Size) -> Quantities {
@@ -128,12 +144,14 @@ pub fn make(tender: Tender, steps: Size = default_steps, seed: u64 = 0) -> Plan 
   policies = tender.policies()
   var budget = Budget { left: steps, seed, tries_panels: tender.has_limits() }
   later_steps = if policies.is_empty() { 0 } else { steps / 5 * 3 }
-  starts = budget.sketch(tender, (steps - later_steps) / 4)
-  first = budget.search(tender, starts, budget.left - later_steps)
+  sketched = budget.sketch(tender, (steps - later_steps) / 4)
+  first = budget.search(tender, sketched.starts, budget.left - later_steps)
   var award = first.award
 
-  var trials = policies.map(policy => Trial.new(tender, [policy], first))
-  if policies.size > 1 { trials.push(Trial.new(tender, policies, first)) }
+  var trials = policies.map(policy => Trial.new(tender, [policy], first, sketched.deciding_parts))
+  if policies.size > 1 {
+    trials.push(Trial.new(tender, policies, first, sketched.deciding_parts))
+  }
 
   for pass in 0..passes {
     award =
@@ -212,15 +230,25 @@ fn run_pass(
   later_steps = budget.left - steps
   trial_steps = steps - steps / 4
   trial_count = trials.size
-  total_effort = trials.sum(trial => effort(trial.lifted, trial_count))
+  total_effort = trials.sum(trial => trial.effort(trial_count))
   var starts: List<Quantities> = [award.quantities()]
   for edit trial in trials {
-    share = trial_steps / total_effort * effort(trial.lifted, trial_count)
+    share = trial_steps / total_effort * trial.effort(trial_count)
 
     // A contest's short searches seldom open one more account, which is what lifting this allows.
     is_plain = trial.lifted is [:limit_in_all] and pass > 0
     relaxed = tender.without(trial.lifted)
-    found = budget.search(relaxed, [trial.best, award.quantities()], share, is_plain).award
+    end = budget.left - share
+    var own_starts: List<Quantities> = [trial.best, award.quantities()]
+    if trial.is_wide and pass == 0 {
+      // A sketch is rough, so it gets a search of its own before it has to compete.
+      sketched = budget.sketch(relaxed, share / 4)
+      own_starts.push(
+        budget.search(relaxed, sketched.starts, share / 4, is_plain: true).award.quantities()
+      )
+    }
+
+    found = budget.search(relaxed, own_starts, budget.left - end, is_plain).award
     trial.best = found.quantities()
     starts.push(found.quantities())
   }
@@ -236,9 +264,9 @@ fn adjust_trials(tender: Tender, award: Award, edit trials: List<Trial>, edit bu
     and every at, trial in trials { trial.lifted == (old trials)[at].lifted }
 
   trial_count = trials.size
-  var effort_left = trials.sum(trial => effort(trial.lifted, trial_count))
+  var effort_left = trials.sum(trial => trial.effort(trial_count))
   for edit trial in trials {
-    own_effort = effort(trial.lifted, trial_count)
+    own_effort = trial.effort(trial_count)
     share =
       budget.left.mul_div(own_effort, effort_left, :floor) else panic("a share is at most all")
     found = budget.adjust(tender, award, trial, share)
@@ -254,12 +282,12 @@ fn improves_on(award: Award, tender: Tender, units: Quantities) -> Bool {
   other.rank() < award.rank()
 }
 
-// Lifting a supplier's cap can reshape the whole award, so it needs a longer search than one part.
-// It grows with the number of trials, so that hundreds of small ones can't crowd it out.
-fn effort(lifted: [Policy], trial_count: Size) -> Int {
-  if lifted is [:contract(_, _) | :part_cap(_) | :second_source(_) | :own_limit(_)] {
+// A wide trial needs a longer search than one for a single part. It
+// grows with the number of trials, so that hundreds of small ones can't crowd it out.
+fn Trial.effort(self, trial_count: Size) -> Int {
+  if not @is_wide {
     1
-  } else if lifted is [:limit_in_all] {
+  } else if @lifted is [:limit_in_all] {
     3 * (3 + trial_count / 5)
   } else {
     3 + trial_count / 5
@@ -317,16 +345,11 @@ fn compare(
     )
   }
 
-  (before, after) = (alternative.gaps(), own.gaps())
   Comparison {
     lifted,
     alternative,
     added_cost: award.cost() - alternative.cost(),
-    added_gaps: Gaps {
-      owed: after.owed - before.owed,
-      uncovered: after.uncovered - before.uncovered,
-      missing_sources: after.missing_sources - before.missing_sources,
-    },
+    added_gaps: own.gaps().less(alternative.gaps()),
     wider_gaps,
   }
 }

@@ -3,15 +3,19 @@
 // The search's moves change a part or two, so they seldom close an account that has hundreds of
 // lines. A sketch takes a panel as given, and buys each part from its cheapest members. That takes
 // about a step for each part, so even a large tender can try many panels.
-import ./awards { Quantities, Rank }
+import ./awards { Gaps, Quantities, Rank }
 import ./drafts { Draft, Panel }
 import ./minimums
 import ./moves { Mover, honor_contracts, split_cheaply, splits_tried }
 import ./tenders { Tender }
 
 pub data Sketched {
-  best: Quantities?,  // It's lawful. It's none if no panel did better than ordering nothing.
+  starts: List<Quantities>,  // The best sketch, which is lawful, unless none beat ordering nothing.
   steps_used: Size,
+
+  // Another panel would have done better, but for its gap on just one of these parts. So lifting a
+  // policy of theirs may change the suppliers.
+  deciding_parts: Set<Size>,
 }
 
 const max_panels = 4096            // Listing panels takes time and memory, but no steps.
@@ -19,13 +23,17 @@ const max_bidders_to_compare = 10  // They make at most 252 panels of one size.
 
 data Entry { panel: Panel, rank: Rank }
 
+// How a sketch turned out. It lists only the parts that have a gap.
+data Outcome { rank: Rank, gaps: Map<Size, Gaps> }
+
 type Survey {
   draft: Draft,
   mover: Mover,
   limit: Size,
   steps_for_minimums: Size,
-  best_rank: Rank,
-  best: Quantities? = none,
+  leader: Outcome,
+  best: Quantities? = none,  // The leader's quantities.
+  outcomes: List<Outcome> = [],
   entries: List<Entry>,  // The sketches whose panels may still have untried neighbors.
   tried: Set<Panel> = Set(),
 }
@@ -46,7 +54,7 @@ pub fn find(tender: Tender, steps: Size, seed: u64) -> Sketched {
     mover: Mover.new(seed, steps),
     limit: min(tender.limits.max_suppliers else Int.max_value(), tender.suppliers.size),
     steps_for_minimums: steps - steps / 4,
-    best_rank: draft.rank(),
+    leader: outcome_of(draft),
     entries: [Entry { panel: [], rank: draft.rank() }],
     draft,
   }
@@ -61,7 +69,36 @@ pub fn find(tender: Tender, steps: Size, seed: u64) -> Sketched {
     survey.try_neighbors(survey.entries.swap_remove(at))
   }
 
-  Sketched { best: survey.best, steps_used: steps - survey.mover.steps_left }
+  Sketched {
+    starts: if survey.best is some(units) { [units] } else { [] },
+    steps_used: steps - survey.mover.steps_left,
+    deciding_parts: Set.of(
+      survey.outcomes.filter_map(outcome => deciding_part(outcome, survey.leader))
+    ),
+  }
+}
+
+fn outcome_of(draft: Draft) -> Outcome {
+  var gaps = Map<Size, Gaps>()
+  for part in 0..draft.needs.size {
+    if draft.gaps_of(part) != Gaps {} { gaps[part] = draft.gaps_of(part) }
+  }
+
+  Outcome { rank: draft.rank(), gaps }
+}
+
+// The one part on which this has a wider gap than the leader, if it would lead but for that.
+fn deciding_part(outcome: Outcome, leader: Outcome) -> Size? {
+  [(part, excess)] = outcome.gaps.filter_map((p, gaps) => {
+    difference = gaps.less(leader.gaps.get(p) else Gaps {})
+    if difference > Gaps {} { (p, difference) } else { none }
+  }) else return none
+
+  if Rank { ..outcome.rank, gaps: outcome.rank.gaps.less(excess) } < leader.rank {
+    part
+  } else {
+    none
+  }
 }
 
 // The panel of this size whose quotes could cover the most. It may be many swaps away from any
@@ -124,12 +161,14 @@ fn Survey.enter(edit self, panel: Panel) -> Rank? {
   if not @tried.add(panel) { return none }
   @sketch(panel)
   used = panel.filter(s => @draft.accounts[s].lines > 0)
-  rank = @draft.rank()
-  if rank < @best_rank {
+  outcome = outcome_of(@draft)
+  rank = outcome.rank
+  if rank < @leader.rank {
     if not @draft.is_lawful() { return none }
-    (@best, @best_rank) = (@draft.quantities(), rank)
+    (@best, @leader) = (@draft.quantities(), outcome)
   }
 
+  @outcomes.push(outcome)
   @entries.push(Entry { panel: used, rank })
   rank
 }
@@ -156,9 +195,9 @@ fn Survey.sketch(edit self, panel: Panel) {
   // Reaching a minimum seldom makes a sketch better, so it's tried only for a new leader. It gets
   // longer if a gap depends on it, but never all the steps, since a failure uses whatever it's
   // given.
-  if @draft.rank() < @best_rank {
+  if @draft.rank() < @leader.rank {
     steps_before = @mover.steps_left
-    steps_per_offer = if @draft.gaps < @best_rank.gaps { 1000 } else { 100 }
+    steps_per_offer = if @draft.gaps < @leader.rank.gaps { 1000 } else { 100 }
     minimums.reach(edit @draft, edit @mover, is_member, steps_per_offer, @steps_for_minimums / 2)
     @steps_for_minimums = max(0, @steps_for_minimums - (steps_before - @mover.steps_left))
   }
