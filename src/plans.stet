@@ -160,6 +160,7 @@ pub fn make(tender: Tender, steps: Size = default_steps, seed: u64 = 0) -> Plan 
 
   // The splits come last, since a search that started from one would have no slack to move in.
   for units in first.runners_up { award = better_of(tender, award, units) }
+  if sketched.split is some(units) { award = better_of(tender, award, units) }
   split = split_by_caps(tender)
   if split is some(units) { award = better_of(tender, award, units) }
   award = better_than_one_supplier(tender, award)

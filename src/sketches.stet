@@ -7,11 +7,16 @@ import ./awards { Gaps, Quantities, Rank }
 import ./drafts { Draft, Panel }
 import ./minimums
 import ./moves { Mover, honor_contracts, split_cheaply, splits_tried }
+import ./splits { split_among }
 import ./tenders { Tender }
 
 pub data Sketched {
   starts: List<Quantities>,  // The best sketch, which is lawful, unless none beat ordering nothing.
   steps_used: Size,
+
+  // The best of the panels' splits by caps, if any could be placed. It's no start for a search,
+  // which would have no slack to move in.
+  split: Quantities?,
 
   // Another panel would have done better, but for its gap on just one of these parts. So lifting a
   // policy of theirs may change the suppliers.
@@ -47,6 +52,7 @@ pub fn find(tender: Tender, steps: Size, seed: u64) -> Sketched {
     moves.split_around,
     moves.buy_surplus,
     Draft.clear_account,
+    Draft.copy_all,
   ]
 
   draft = Draft.new(tender)
@@ -72,10 +78,25 @@ pub fn find(tender: Tender, steps: Size, seed: u64) -> Sketched {
   Sketched {
     starts: if survey.best is some(units) { [units] } else { [] },
     steps_used: steps - survey.mover.steps_left,
+    split: best_split(tender, edit survey.draft, survey.tried),
     deciding_parts: Set.of(
       survey.outcomes.filter_map(outcome => deciding_part(outcome, survey.leader))
     ),
   }
+}
+
+// A sketch seldom covers the last units within caps that add up to 100%.
+fn best_split(tender: Tender, edit draft: Draft, panels: Set<Panel>) -> Quantities? {
+  var best: (Rank, Quantities)? = none
+  for panel in panels {
+    draft.copy_all(split_among(tender, panel) else continue)
+    draft.keep()
+    if draft.is_lawful() and (best is not some((rank, _)) or draft.rank() < rank) {
+      best = (draft.rank(), draft.quantities())
+    }
+  }
+
+  best?.1
 }
 
 fn outcome_of(draft: Draft) -> Outcome {
@@ -185,7 +206,7 @@ fn Survey.sketch(edit self, panel: Panel) {
     if @mover.take_step() { honor_contracts(edit @draft, part, is_member) }
   }
 
-  parts.sort_by_int(p => @draft.needs[p].offers.count(at => is_member[@draft.offers[at].supplier]))
+  parts.sort_by_int(part => choice(@draft, part, is_member))
   for part in parts {
     if @mover.take_step() { split_cheaply(edit @draft, part, is_member) }
   }
@@ -201,4 +222,16 @@ fn Survey.sketch(edit self, panel: Panel) {
     minimums.reach(edit @draft, edit @mover, is_member, steps_per_offer, @steps_for_minimums / 2)
     @steps_for_minimums = max(0, @steps_for_minimums - (steps_before - @mover.steps_left))
   }
+}
+
+// How many times over these suppliers could cover a part, in hundredths.
+fn choice(draft: Draft, part: Size, is_member: [Bool]) -> Int {
+  need = draft.needs[part]
+  largest_line = need.units - if need.sources_wanted > 0 { need.source_units } else { 0 }
+  offered = need.offers.sum(at => {
+    offer = draft.offers[at]
+    if is_member[offer.supplier] { min(offer.most, largest_line) } else { 0 }
+  })
+
+  100 * offered / max(1, need.units)
 }

@@ -80,6 +80,19 @@ def dear_freight(rng, count):
     return terms, orders
 
 
+def dear_freight_tight_caps(rng, count):
+    """Any two suppliers could share every need evenly, with little or no room to spare in their caps."""
+    needs = [rng.randint(2, 20) * 10 for _ in range(count)]
+    prices, cap = [rng.uniform(5, 50) for _ in needs], rng.choice([50, 52])
+    total = sum(need * price for need, price in zip(needs, prices))
+    suppliers = [supplier(f"s{s}", count, lambda p: {
+        "price": near(rng, prices[p], 0.01), "capacity": needs[p] // rng.choice([1, 2])},
+        freight=round(total * 0.03), share_cap=cap) for s in range(6)]
+    halves = {f"p{p}": need // 2 for p, need in enumerate(needs)}
+    terms = tender(count, suppliers, lambda p: {"need": needs[p], "critical": rng.random() < 0.1})
+    return terms, [halves, halves, {}, {}, {}, {}]
+
+
 def with_minimums(rng, terms, orders):
     """Sets each minimum order at or just under the planted goods."""
     for bidder, bought in zip(terms["suppliers"], orders):
@@ -214,6 +227,7 @@ def check_figures(seeds, sizes, steps):
 
 if __name__ == "__main__":
     check(dear_freight, range(12), [300, 600], 5_000_000)
+    check(dear_freight_tight_caps, range(8), [200, 400], 5_000_000)
     check(minimums_under_limit, range(12), [10, 60, 200], 5_000_000)
     check(minimums_under_caps, range(12), [10, 60, 200], 5_000_000)
 
