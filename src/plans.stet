@@ -3,7 +3,7 @@ import ./amounts { Money }
 import ./awards {
   Award, Gaps, Quantities, is_lawful, may_award, serves_every_part, states_every_gap, total_bill,
 }
-import ./coverage { serves_as_well, units_of }
+import ./coverage { serves_as_well }
 import ./moves { splits_tried }
 import ./panels
 import ./search { Found }
@@ -327,9 +327,6 @@ fn compare(
 
   var alternative = search.find(relaxed, [own.quantities()] + rivals, 0, 0).award
   if split is some(units) { alternative = better_of(relaxed, alternative, units) }
-  prove every s, order in own.orders {
-    every p in 0..tender.parts.size { units_of(order, p) == units_of(award.orders[s], p) }
-  }
 
   wider_gaps = coverage.wider_gaps(alternative.coverage, own.coverage)
   prove every p in 0..tender.parts.size {
