@@ -136,6 +136,8 @@ pub fn wider_gaps(other: [Coverage], own: [Coverage]) -> List<Size> {
   List.filled_by(own.size, p => Size(p)).filter(p => other[p].is_wider_than(own[p]))
 }
 
+// `other` and `own` tell of the orders `others` and `owns`. Those in `mine` are for the same units
+// as `owns`, and may have been checked under other policies.
 pub proof fn wider_means_worse(
   tender: Tender,
   p: Int,

@@ -105,7 +105,7 @@ pub fn split_cheaply(edit draft: Draft, part: Size, is_member: [Bool], except: S
   for at in members { trim(edit draft, at, true) }
 }
 
-// Sets one offer, and has the cheapest of these suppliers make up the difference.
+// Sets one offer, and has the cheapest of these suppliers make up the difference. That's one split.
 pub fn split_around(edit draft: Draft, at: Size, units: Int, is_member: [Bool]) {
   draft.set(at, units)
   part = draft.offers[at].part

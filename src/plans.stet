@@ -13,8 +13,8 @@ import ./tenders { Policy, Tender, lifts_only }
 
 pub const default_steps = 20_000_000
 
-// The first search gets two fifths of the budget. These passes over the policies share the rest
-// equally with `adjust_trials`.
+// The first sketches and search get two fifths of the budget. These passes over the policies share
+// the rest equally with `adjust_trials`.
 const passes = 3
 
 // How the award compares with the best that was found with some policies lifted.
@@ -39,8 +39,7 @@ pub data Plan {
 data Trial {
   lifted: List<Policy>,
   best: Quantities,
-  // If true, lifting these may reshape the whole award, and not just one part of it.
-  is_wide: Bool,
+  is_wide: Bool,  // If true, lifting these may reshape the whole award, and not just one part.
 }
 
 // A policy may be all that keeps a supplier on the panel, or off it. A trial can be too short to
@@ -54,16 +53,12 @@ fn Trial.new(tender: Tender, lifted: [Policy], first: Found, deciding_parts: Set
     else => true
   }
 
-  if first.runners_up.is_empty() {
-    return Trial { lifted, best: first.award.quantities(), is_wide }
+  var best = first.award.quantities()
+  if not first.runners_up.is_empty() {
+    best = search.find(tender.without(lifted), [best] + first.runners_up, 0, 0).award.quantities()
   }
 
-  starts = [first.award.quantities()] + first.runners_up
-  Trial {
-    lifted,
-    best: search.find(tender.without(lifted), starts, 0, 0).award.quantities(),
-    is_wide,
-  }
+  Trial { lifted, best, is_wide }
 }
 
 type Budget { left: Size, seed: u64, tries_panels: Bool }
@@ -163,7 +158,7 @@ pub fn make(tender: Tender, steps: Size = default_steps, seed: u64 = 0) -> Plan 
   if sketched.split is some(units) { award = better_of(tender, award, units) }
   split = split_by_caps(tender)
   if split is some(units) { award = better_of(tender, award, units) }
-  award = better_than_one_supplier(tender, award)
+  award = with_one_supplier_floor(tender, award)
   adjust_trials(tender, award, edit trials, edit budget)
 
   var comparisons = List<Comparison>()
@@ -190,7 +185,7 @@ fn better_of(tender: Tender, take award: Award, units: Quantities) -> Award {
 }
 
 // Returns the best of `award` and those that order every need from one supplier.
-fn better_than_one_supplier(tender: Tender, take award: Award) -> Award {
+fn with_one_supplier_floor(tender: Tender, take award: Award) -> Award {
   claim if is_lawful(tender, old award) and states_every_gap(tender, old award) {
     is_lawful(tender, result) and states_every_gap(tender, result)
   }
@@ -244,9 +239,8 @@ fn run_pass(
     if trial.is_wide and pass == 0 {
       // A sketch is rough, so it gets a search of its own before it has to compete.
       sketched = budget.sketch(relaxed, share / 4)
-      own_starts.push(
-        budget.search(relaxed, sketched.starts, share / 4, is_plain: true).award.quantities()
-      )
+      polished = budget.search(relaxed, sketched.starts, share / 4, is_plain: true)
+      own_starts.push(polished.award.quantities())
     }
 
     found = budget.search(relaxed, own_starts, budget.left - end, is_plain).award
@@ -283,8 +277,8 @@ fn improves_on(award: Award, tender: Tender, units: Quantities) -> Bool {
   other.rank() < award.rank()
 }
 
-// A wide trial needs a longer search than one for a single part. It
-// grows with the number of trials, so that hundreds of small ones can't crowd it out.
+// A wide trial needs a longer search than one for a single part. It grows with the number of
+// trials, so that hundreds of small ones can't crowd it out.
 fn Trial.effort(self, trial_count: Size) -> Int {
   if not @is_wide {
     1

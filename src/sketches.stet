@@ -11,7 +11,7 @@ import ./splits { split_among }
 import ./tenders { Tender }
 
 pub data Sketched {
-  starts: List<Quantities>,  // The best sketch, which is lawful, unless none beat ordering nothing.
+  starts: List<Quantities>,  // The best lawful sketch. It's empty if none beat ordering nothing.
   steps_used: Size,
 
   // The best of the panels' splits by caps, if any could be placed. It's no start for a search,

@@ -69,8 +69,8 @@ def dear_freight(rng, count):
     suppliers = [supplier(f"s{s}", count, lambda p: quote(s, p),
                           freight=round(total * rng.uniform(0.02, 0.04)))
                  for s in range(rng.randint(4, 7))]
-    terms = tender(count, suppliers,
-                   lambda p: {"need": needs[p], "critical": reason in ("critical", "caps", "minimums") and p == 0})
+    wants_two = reason in ("critical", "caps", "minimums")
+    terms = tender(count, suppliers, lambda p: {"need": needs[p], "critical": wants_two and p == 0})
     orders = best_of_few(terms, 2)
     for bidder in suppliers:
         if reason == "caps":
@@ -144,8 +144,8 @@ def minimums_under_limit(rng, count):
     """A part may have one supplier, and each reaches its minimum only by the parts that it's dear for."""
     needs = [rng.randint(2, 20) * 10 for _ in range(count)]
     prices, spread = [rng.uniform(5, 50) for _ in needs], rng.choice([0.03, 0.2])
-    suppliers = [supplier(f"s{s}", count, lambda p: {"price": near(rng, prices[p], spread), "capacity": needs[p]})
-                 for s in range(rng.randint(2, 5))]
+    suppliers = [supplier(f"s{s}", count, lambda p: {
+        "price": near(rng, prices[p], spread), "capacity": needs[p]}) for s in range(rng.randint(2, 5))]
     terms = tender(count, suppliers, lambda p: {"need": needs[p]}, max_suppliers_per_part=1)
     orders = [{} for _ in suppliers]
     for p, need in enumerate(needs):
@@ -189,7 +189,8 @@ def check(kind, seeds, sizes, steps, margin=0):
 
 def sole_reason(rng, count, reason):
     """One of many policies is the only reason to pay Cole's freight. Returns the tender and its row."""
-    needs, prices = [rng.randint(2, 20) * 10 for _ in range(count)], [rng.uniform(5, 50) for _ in range(count)]
+    needs = [rng.randint(2, 20) * 10 for _ in range(count)]
+    prices = [rng.uniform(5, 50) for _ in needs]
     total = sum(need * price for need, price in zip(needs, prices))
     suppliers = [supplier(name, count, lambda p: {"price": near(rng, prices[p], 0.02), "capacity": needs[p]},
                           freight=round(total * rng.uniform(*freight)))
