@@ -5,6 +5,7 @@
 // the same parts end up with those that do each of them the most good.
 import random { Rng }
 import ./amounts { Price }
+import ./awards { Gaps }
 import ./drafts { Account, Draft, Offer }
 import ./moves {
   Mover, buy_surplus, split_around, splits_tried, units_to_add_goods, units_within_cap,
@@ -33,11 +34,12 @@ pub fn reach(
     (steps_before, gaps, cost) = (mover.steps_left, draft.gaps, net_cost(draft, rewards))
     take_turn(edit draft, edit mover, s, is_member)
 
-    // A few units may have to go unbought, as when the last of them would reach a price break.
-    is_last_resort = mover.steps_left - end < steps / 3
+    gain = cost - net_cost(draft, rewards)
+    time_left = F64(mover.steps_left - end) / F64(steps)
+    stake = rewards[s] * F64(draft.accounts[s].supplier.minimum_order.units)
     if draft.keeps_limits()
-        and (is_last_resort or draft.gaps <= gaps)
-        and net_cost(draft, rewards) < cost {
+        and gain > 0.0
+        and is_worth(draft.gaps.less(gaps), gain / stake, time_left) {
       draft.keep()
     } else {
       draft.undo()
@@ -45,6 +47,17 @@ pub fn reach(
 
     rewards[s] += last_reward * F64(bound.size * (steps_before - mover.steps_left)) / F64(steps)
   }
+}
+
+// Some units may have to go unbought, as when the last of them would reach a price break. That
+// waits for the last third of the steps, and then the moves that gain the most for each unit come
+// first. The gain is a fraction of the whole minimum.
+fn is_worth(added: Gaps, gain: F64, time_left: F64) -> Bool {
+  if added <= Gaps {} { return true }
+  if time_left > 1.0 / 3.0 { return false }
+
+  units = 1000.0 * F64(added.owed) + F64(max(0, added.uncovered) + max(0, added.missing_sources))
+  time_left < 0.05 or gain > units * F64(10.0).pow(30.0 * (time_left - 1.0 / 3.0))
 }
 
 // True if even its whole capacity, or its whole cap, falls short at list prices.

@@ -140,6 +140,18 @@ def minimum_past_breaks(rng, count):
     return terms, orders
 
 
+def only_bidder_past_breaks(rng, count):
+    """Some lines have to stop short of their breaks, and those that leave the least uncovered should."""
+    needs = [rng.randint(2, 20) * 100 for _ in range(count)]
+    prices = [round(rng.uniform(5, 50), 2) for _ in needs]
+    tiers = [need if p % 2 else need * 19 // 20 for p, need in enumerate(needs)]
+    bell = supplier("Bell", count, lambda p: {
+        "price": prices[p], "capacity": needs[p],
+        "breaks": [{"from": tiers[p], "price": round(0.7 * prices[p], 2)}]})
+    bought = {f"p{p}": need - p % 2 for p, need in enumerate(needs)}
+    return with_minimums(rng, tender(count, [bell], lambda p: {"need": needs[p]}), [bought])
+
+
 def minimums_under_limit(rng, count):
     """A part may have one supplier, and each reaches its minimum only by the parts that it's dear for."""
     needs = [rng.randint(2, 20) * 10 for _ in range(count)]
@@ -175,14 +187,13 @@ def minimums_under_caps(rng, count):
     return terms, orders + [{f"p{p}": needs[p] for p in left}]
 
 
-def check(kind, seeds, sizes, steps, margin=0):
-    """The margin is for the cost alone."""
+def check(kind, seeds, sizes, steps):
     cases = [kind(random.Random(seed), sizes[seed % len(sizes)]) for seed in seeds]
     awards = audit_all((terms, steps, seed) for seed, (terms, _) in zip(seeds, cases))
     misses = []
     for seed, (terms, orders), award in zip(seeds, cases, awards):
         found, planted = rank(terms, award.orders), rank(terms, orders)
-        if found > (*planted[:3], planted[3] * (1 + Fraction(margin))):
+        if found > planted:
             misses.append((seed, *map(float, found), float(planted[3])))
     assert not misses, (kind.__name__, len(misses), misses)
 
@@ -229,9 +240,7 @@ def check_figures(seeds, sizes, steps):
 if __name__ == "__main__":
     check(dear_freight, range(12), [300, 600], 5_000_000)
     check(dear_freight_tight_caps, range(8), [200, 400], 5_000_000)
-    check(minimums_under_limit, range(12), [10, 60, 200], 5_000_000)
-    check(minimums_under_caps, range(12), [10, 60, 200], 5_000_000)
-
-    # Which lines stop short of their breaks is a knapsack problem, where the best may be missed.
-    check(minimum_past_breaks, range(12), [10, 60, 200], 5_000_000, margin=0.001)
+    check(only_bidder_past_breaks, range(8), [60, 600], 5_000_000)
+    for kind in [minimum_past_breaks, minimums_under_limit, minimums_under_caps]:
+        check(kind, range(12), [10, 60, 200], 5_000_000)
     check_figures(range(12), [60, 200, 400], 5_000_000)
