@@ -31,8 +31,16 @@ type Contest {
   tried: Set<Panel> = Set(),
 }
 
-// Returns the best award that it finds, which is no worse than any lawful one in `starts`.
-pub fn find(tender: Tender, starts: [Quantities], steps: Size, seed: u64) -> Found {
+// Returns the best award that it finds, which is no worse than any lawful one in `starts`. Nor is
+// it worse than a lawful sketch, which is for a search that has no starts.
+pub fn find(
+  tender: Tender,
+  starts: [Quantities],
+  steps: Size,
+  seed: u64,
+  sketches: [Quantities] = [],
+) -> Found {
+  require starts.is_empty() or sketches.is_empty()
   claim awards.is_lawful(tender, result.award) and awards.states_every_gap(tender, result.award)
   claim splits_tried() <= result.steps_used <= steps
   claim terminates
@@ -62,6 +70,14 @@ pub fn find(tender: Tender, starts: [Quantities], steps: Size, seed: u64) -> Fou
     first.quantities(),
     min(heat, steps / 4),
   )
+
+  // A sketch is just one more entry. Under tight caps, those that came from it would share its
+  // flaws.
+  for sketch in sketches {
+    panel = main_suppliers(tender, contest.search(tender, none, [sketch], 0), limit)
+    contest.enter(tender, panel, sketch, min(heat, contest.steps_left / 4))
+  }
+
   for _ in 0..(contest.steps_left - steps / 2) / heat {
     (panel, start) = contest.next_panel(tender.suppliers.size) else break
     contest.enter(tender, panel, start, heat)

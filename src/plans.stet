@@ -85,6 +85,18 @@ fn Budget.search(
   found
 }
 
+fn Budget.search_first(edit self, tender: Tender, sketched: Sketched, steps: Size) -> Found {
+  require steps <= @left
+  claim is_lawful(tender, result.award) and states_every_gap(tender, result.award)
+  claim splits_tried() <= old @left - @left <= steps
+
+  if not @tries_panels { return @search(tender, sketched.starts, steps) }
+  found = panels.find(tender, [], steps, @seed, sketched.starts)
+  @left -= found.steps_used
+  @seed +%= 1
+  found
+}
+
 fn Budget.sketch(edit self, tender: Tender, steps: Size) -> Sketched {
   require steps <= @left
   claim splits_tried() <= old @left - @left <= steps
@@ -140,7 +152,7 @@ pub fn make(tender: Tender, steps: Size = default_steps, seed: u64 = 0) -> Plan 
   var budget = Budget { left: steps, seed, tries_panels: tender.has_limits() }
   later_steps = if policies.is_empty() { 0 } else { steps / 5 * 3 }
   sketched = budget.sketch(tender, (steps - later_steps) / 4)
-  first = budget.search(tender, sketched.starts, budget.left - later_steps)
+  first = budget.search_first(tender, sketched, budget.left - later_steps)
   var award = first.award
 
   var trials = policies.map(policy => Trial.new(tender, [policy], first, sketched.deciding_parts))
