@@ -116,13 +116,32 @@ The search doesn't promise the cheapest award, or that a gap can't be closed. If
 try more steps or another seed. A step tries one new split of one part, and the budget covers the
 policies' searches too.
 
+It starts with *sketches*. Each takes one set of suppliers, buys every part from the cheapest of them,
+and then lifts them to their minimum orders. The best sketch is improved a few parts at a time. On any
+budget, the award is also compared with ordering every need from one supplier, rounded up to whole packs
+and to the quote's minimum units, and is **never worse than that** if you could place it.
+
+### What the search can still miss
+- **The best set of suppliers.** Sets are compared by their sketches, which don't aim for discounts or buy
+  surplus to reach a break. With more than ten suppliers, or thousands of parts, only some are tried.
+- **A cover.** With up to ten suppliers, no minimum orders and no policy but `max_suppliers`, the default
+  budget covers every need whenever some allowed set can. Beyond that it only tries.
+- **A minimum order** that can only just be reached, or the cheapest way to reach it. In the tests, a
+  minimum that's 0.1% under a planted order is reached on up to 1,000 parts, past price breaks, caps
+  and a limit per part. A smaller budget or a larger tender may shut the supplier out, or buy surplus.
+- **The last units under tight caps**, as below. It may then pay one more supplier's freight to cover them.
+- **Savings that need several parts to move at once**, in the award or in a policy's figure.
+
+### Tight caps
 Suppliers' caps that add up to exactly 100% leave no slack. So the award is also compared with the
 *split by caps*, which gives each capped supplier exactly its cap's share of every need, and the better
 one is kept. That helps only if you could place that split: every share has to be a whole number of
 packs, within the capacities, the minimums, the parts' caps and the limits. **In other tight tenders,
 the search may still leave a pack uncovered that could be bought**, as when a share isn't whole or the
-caps add up to just over 100%.
+caps add up to just over 100%. The same split is tried for smaller sets whose caps add up to 100%, such
+as any two suppliers that are capped at 50%.
 
+### Policies' figures
 A policy's cost is the difference from the best award that was found with only that policy lifted. So
 the costs needn't add up, and each is an estimate. On made-up tenders of 30 and 200 parts, changing
 the seed moved the total by up to 0.2%. On four of 40 parts with caps and discounts, a policy's cost
