@@ -69,6 +69,7 @@
 - In the CSV, a line whose goods round to 0.00 still has its row, and units include any surplus.
 - With `--csv`, standard error is empty for a complete award. If the gaps can't be written there, that's
   lost output, and the exit code is 3.
+- A row's note on wider gaps counts as a note on gaps. It says "and 1 more" for one other part.
 - A critical part with a need of zero needs no source.
 - To keep sums exact, a quantity or a charge is at most a trillion, a price a billion, and all the
   needs and capacities together are worth at most 100 trillion. There, a need counts at its part's value.

@@ -121,6 +121,10 @@ and then lifts them to their minimum orders. The best sketch is improved a few p
 budget, the award is also compared with ordering every need from one supplier, rounded up to whole packs
 and to the quote's minimum units, and is **never worse than that** if you could place it.
 
+The default budget takes about 10 seconds or less for six suppliers and up to 200 parts, with or without
+limits. Time and memory then grow with parts times policies: 2,000 parts with 1,000 policies took a
+minute and 950 MB, and about 80 seconds with limits.
+
 ### What the search can still miss
 - **The best set of suppliers.** Sets are compared by their sketches, which don't aim for discounts or buy
   surplus to reach a break. With more than ten suppliers, or thousands of parts, only some are tried.
@@ -151,9 +155,10 @@ in ten of the policies that cost over 0.02% of the total was shown so. The savin
 are mostly those that need several parts to move together. Before you act on a figure, try more steps
 and several seeds.
 
-The default budget takes about 10 seconds or less for six suppliers and up to 200 parts, with or without
-limits. Time and memory then grow with parts times policies: 2,000 parts with 1,000 policies took a
-minute and 950 MB, and about 80 seconds with limits.
+A policy that's the only reason to use a supplier is charged with that supplier's freight. On 16 tenders
+with every kind of term, a contract that cost 3% to 4% of the total was shown too low by at most 0.85% of
+the total. If two policies each keep the same supplier, neither is charged with it, and the freight shows
+only in "All of these together".
 
 When your award falls short, the one that it's compared with may fall short elsewhere. It has a *wider
 gap* on a part if it leaves more of that part uncovered, is shorter on one of its contracts, or lacks more
@@ -171,10 +176,12 @@ gets a short search and the best four get the whole budget. It makes up 28 tende
 
 | Tenders | Runs | Cost above that best | Gaps |
 |-|-|-|-|
-| Every need can be met | 28 | At most 0.12% | None |
-| Caps, capacities and contracts leave gaps | 28 | At most 0.24% | Wider in 5 runs, by at most 0.02% of the uncovered units |
+| Every need can be met | 28 | At most 0.15% | None |
+| Caps, capacities and contracts leave gaps | 28 | At most 0.29% | Wider in 7 runs, by at most 0.04% of the uncovered units |
 
 Two other runs covered a few more units than that best, but lacked one or two more second sources.
+
+The figures below were measured before the search had sketches, and haven't been measured again.
 
 Further trials found one weak spot: **a set of suppliers whose caps add up to exactly 100%**, such as any
 two that are capped at 50%. That set's split by caps is tried too, but one of 16 runs was 1% dearer than
@@ -216,14 +223,15 @@ so ask `plan.award.is_complete()`, or get them in words from `reports.gaps_secti
 `tenders.from_json` reads a tender, and `awards.check` prices quantities that you chose yourself, or
 says which rule or limit they break. To set limits, pass `Tender.new` something like
 `limits: tenders.Limits { max_suppliers: 3, smallest_share: 10 }`, or give a Part its `max_suppliers`.
-The search is in `panels`, `search`, `moves` and `drafts`, and its answers go through that same check.
+The search is in `sketches`, `minimums`, `panels`, `search`, `moves` and `drafts`, and its answers go
+through that same check.
 
 ## What's proved
 The proofs are about the plan's figures, once the file and the options have been read. They cover the
 calls that return. Printing those figures, in the report or as CSV, is only tested.
 
 **It isn't proved that the award is cheap, that it covers all that could be covered, or that a policy's
-cost is near the truth.** [REVIEWS.md](REVIEWS.md) has tenders on which each of those goes wrong.
+cost is near the truth,** apart from the two floors below.
 
 The search's moves aren't proved to be lawful. These rules are **checked on every call**, and the
 program stops if one is broken. It's proved that the check passes just the awards that meet them:
@@ -249,6 +257,8 @@ These are **proved** of every plan:
 - If the suppliers' caps add up to exactly 100% and the split by caps could be placed within the
   limits, the award is no worse than it, by contracts, cover, second sources and then cost. That holds
   for any budget and seed.
+- In the same way, the award is no worse than ordering every need from any one supplier, if you could
+  place that.
 - Every policy, and so every limit, gets one cost. If there are several, there's also one for them all.
 - A policy's cost is the difference from an award that you could really place with just that policy
   lifted. That may be the same award, which gives 0.00. Lifting a part's own limit on suppliers frees
@@ -271,6 +281,11 @@ These are **only tested**:
   exact answers on small tenders with every kind of rule, and on 40 and 60 parts without discounts,
   minimum orders or suppliers' caps. With limits, test/limits.py does the same on 40 and 200 parts, and
   checks each policy's figure there to 0.1% of the total.
+- It reaches hard minimum orders, pays no needless freight, and charges a policy with the freight that
+  only it calls for. test/by_hand.py has cases that were worked out by hand, and test/planted.py draws
+  tenders of each kind around a known award. slow/large_tenders.py runs them with more seeds and parts.
+- Some allowed set of up to ten suppliers is found to cover every need, if there is one and there are no
+  minimum orders or other policies.
 - A policy's cost is close to the truth, its note on gaps is right, and it's never said to make the
   award better. test/policy_costs.py compares the figures with exact answers on those tenders of 40
   parts. With every kind of term, it can only compare them with this program's own longer searches.

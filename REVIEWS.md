@@ -1,4 +1,6 @@
 # Reviews
+The bugs below have since been mended, and their inputs are in test/by_hand.py and src/main.tests. The one
+exception is surplus that saves nothing, which the owner allows.
 
 ## 2027-01-07, second review, of 5e54148
 The code is the same as in the review below, so I looked where that one didn't:
