@@ -283,7 +283,7 @@ These are **only tested**:
   checks each policy's figure there to 0.1% of the total.
 - It reaches hard minimum orders, pays no needless freight, and charges a policy with the freight that
   only it calls for. test/by_hand.py has cases that were worked out by hand, and test/planted.py draws
-  tenders of each kind around a known award. slow/large_tenders.py runs them with more seeds and parts.
+  tenders of each kind around a known award. slow/large_tenders.sh runs them with more seeds and parts.
 - Some allowed set of up to ten suppliers is found to cover every need, if there is one and there are no
   minimum orders or other policies.
 - A policy's cost is close to the truth, its note on gaps is right, and it's never said to make the
@@ -294,7 +294,7 @@ These are **only tested**:
 - The search's answer always passes the check, and no accepted tender overflows.
 - Reading the input, refusing bad input, and naming the part of a quote that's wrong. Which limit, part
   and supplier the check's refusal names.
-- The printed report, with its list of gaps, its shares and its warning about 0.00. test/audit.py takes
+- The printed report, with its list of gaps, its shares and its warning about 0.00. test/support/audit.py takes
   the quantities from it, and works out every other row independently. In the policies' table it checks
   the names and the signs, since the awards behind those figures aren't printed.
 - The CSV's text: its order, names, packs, prices, discount and freight rows, quoting and number formats,

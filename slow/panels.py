@@ -11,8 +11,10 @@ import random
 import sys
 
 sys.path.insert(0, os.path.join(os.path.dirname(__file__), "../test"))
-from audit import factory
-from policy_costs import DEFAULT_STEPS, audit_all, gaps
+from support.audit import audit_all
+from support.program import DEFAULT_STEPS
+from support.rules import gaps
+from support.tenders import factory
 
 LIMITS = [{"max_suppliers": 3}, {"max_suppliers": 2}, {"max_suppliers": 4},
           {"max_suppliers": 3, "max_suppliers_per_part": 2, "smallest_share": 10},

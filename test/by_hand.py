@@ -1,18 +1,13 @@
 #!/usr/bin/env python3
-"""Checks awards and figures against ones that the buyer worked out by hand, with the default budget."""
-from audit import lacks
-from policy_costs import DEFAULT_STEPS, audit_all
+"""Checks awards and figures against ones that the buyer worked out by hand, with the default budget.
 
+With --long, as slow/large_tenders.sh runs it, each case is tried on three seeds.
+"""
+import sys
 
-def supplier(name, part_count, quote, **terms):
-    """`quote` gives the terms for a part's number, or none. A capacity is 100 unless it says otherwise."""
-    return {"name": name, **terms, "quotes": {
-        f"p{p}": {"capacity": 100, **quote(p)} for p in range(part_count) if quote(p)}}
-
-
-def tender(part_count, suppliers, part=lambda p: {}, **limits):
-    parts = [{"name": f"p{p}", "need": 100, **part(p)} for p in range(part_count)]
-    return {"parts": parts, "suppliers": suppliers, **limits}
+from support.audit import audit_all, lacks
+from support.program import DEFAULT_STEPS
+from support.tenders import supplier, tender
 
 
 def complete(tender, most, steps=DEFAULT_STEPS):
@@ -99,4 +94,4 @@ def check(seeds):
 
 
 if __name__ == "__main__":
-    check(seeds=[0])
+    check(seeds=[0, 1, 2] if sys.argv[1:] == ["--long"] else [0])

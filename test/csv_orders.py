@@ -7,8 +7,8 @@ import subprocess
 from collections import Counter
 from fractions import Fraction
 
-from audit import extremes, factory, number, run, with_decoys, with_limits
-from policy_costs import DEFAULT_STEPS
+from support.program import DEFAULT_STEPS, number, run
+from support.tenders import extremes, factory, with_decoys, with_limits
 
 HEADER = "supplier,kind,part,packs,units,price,amount"
 

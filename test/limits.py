@@ -3,8 +3,11 @@
 import json
 import os
 
-from audit import lacks
-from policy_costs import DEFAULT_STEPS, audit_all, best_rank, gaps, lifted, loosely_tied
+from support.audit import audit_all, lacks
+from support.exact import best_rank
+from support.program import DEFAULT_STEPS
+from support.rules import gaps, lifted
+from support.tenders import loosely_tied
 
 
 def check_example():

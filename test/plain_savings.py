@@ -10,8 +10,10 @@ import math
 from collections import namedtuple
 from fractions import Fraction
 
-from audit import factory, lacks, last_reached, unit_value
-from policy_costs import DEFAULT_STEPS, audit_all, lifted
+from support.audit import audit_all, lacks
+from support.program import DEFAULT_STEPS
+from support.rules import last_reached, lifted, unit_value
+from support.tenders import factory
 
 # The sums for one line, or for a whole order. `value` is what counts toward a supplier's cap.
 Sums = namedtuple("Sums", "units goods freight value")

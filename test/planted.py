@@ -1,14 +1,19 @@
 #!/usr/bin/env python3
-"""Makes up large tenders, each with an award that a buyer could work out, and asks for one as good."""
+"""Makes up large tenders, each with an award that a buyer could work out, and asks for one as good.
+
+With --long, as slow/large_tenders.sh runs it, they have up to 2,000 parts and the default budget.
+"""
 import itertools
 import json
 import math
 import random
+import sys
 from fractions import Fraction
 
-from audit import check_limits, last_reached, needs_table, order_table, totals_table
-from by_hand import supplier, tender
-from policy_costs import audit_all, gaps, lifted
+from support.audit import audit_all, check_limits, needs_table, order_table, totals_table
+from support.program import DEFAULT_STEPS
+from support.rules import gaps, last_reached, lifted
+from support.tenders import supplier, tender
 
 
 def rank(terms, orders):
@@ -237,10 +242,26 @@ def check_figures(seeds, sizes, steps):
     assert not misses, (len(misses), misses)
 
 
-if __name__ == "__main__":
+def check_short():
     check(dear_freight, range(12), [300, 600], 5_000_000)
     check(dear_freight_tight_caps, range(8), [200, 400], 5_000_000)
     check(only_bidder_past_breaks, range(8), [60, 600], 5_000_000)
     for kind in [minimum_past_breaks, minimums_under_limit, minimums_under_caps]:
         check(kind, range(12), [10, 60, 200], 5_000_000)
     check_figures(range(12), [60, 200, 400], 5_000_000)
+
+
+def check_long():
+    seeds, sizes = range(100, 112), [30, 1000, 2000]
+    for kind in [dear_freight, dear_freight_tight_caps]:
+        check(kind, seeds, sizes, DEFAULT_STEPS)
+    check_figures(seeds, sizes, DEFAULT_STEPS)
+    for kind in [minimum_past_breaks, only_bidder_past_breaks, minimums_under_limit, minimums_under_caps]:
+        check(kind, seeds, [30, 500, 1000], DEFAULT_STEPS)
+
+
+if __name__ == "__main__":
+    if sys.argv[1:] == ["--long"]:
+        check_long()
+    else:
+        check_short()

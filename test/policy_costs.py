@@ -3,114 +3,17 @@
 
 With --record, it writes best_known.json again from far longer searches, which takes some minutes.
 """
-import copy
-import functools
-import itertools
 import json
-import math
 import os
-import random
 import sys
-from concurrent.futures import ThreadPoolExecutor
 
-from audit import audit, factory, is_source, last_reached, part_limit, policies, promised_units
+from support.audit import audit_all
+from support.exact import best_rank
+from support.program import DEFAULT_STEPS
+from support.rules import gaps, lifted
+from support.tenders import factory, loosely_tied
 
-DEFAULT_STEPS = 20_000_000
 BEST_KNOWN = os.path.join(os.path.dirname(__file__), "best_known.json")
-
-
-def audit_all(runs):
-    with ThreadPoolExecutor(4) as pool:
-        return list(pool.map(lambda arguments: audit(*arguments), runs))
-
-
-def lifted(tender, policy):
-    relaxed = copy.deepcopy(tender)
-    for record, field in policies(relaxed)[policy]:
-        del record[field]
-    for part, before in zip(relaxed["parts"], tender["parts"]):
-        if "max_suppliers" in before and "max_suppliers" not in part:
-            part["max_suppliers"] = math.inf  # It's free of the general limit too.
-        elif "max_suppliers_per_part" in relaxed and part.get("critical") != before.get("critical"):
-            part["max_suppliers"] = part_limit(tender, before)
-    return relaxed
-
-
-def loosely_tied(seed, part_count=40):
-    """Only freight ties the parts together, so the best award can be worked out exactly."""
-    rng = random.Random(seed)
-    parts = [{"name": f"part {p}", "need": rng.randint(10, 40), "critical": rng.random() < 0.25}
-             for p in range(part_count)]
-    for part in rng.sample(parts, 8):
-        part["share_cap"] = rng.choice([20, 40, 60, 80])
-    return {"second_source_share": 25, "parts": parts, "suppliers": [
-        {"name": f"supplier {s}", "freight": rng.randint(500, 5000), "quotes": {
-            part["name"]: {"price": rng.randint(90, 110), "capacity": rng.randint(10, 45),
-                           "pack_size": rng.randint(2, 7), "minimum_units": rng.choice([0, 8]),
-                           "breaks": [{"from": rng.randint(10, 45), "price": rng.randint(75, 90)}],
-                           "promised_share": 30 if s < 3 and rng.random() < 0.04 else 0}
-            for part in parts}} for s in range(6)]}
-
-
-def best_rank(tender):
-    """The best (units owed, units uncovered, missing sources, cost) of a loosely tied tender."""
-    suppliers = tender["suppliers"]
-    by_part = [best_splits(json.dumps([tender["second_source_share"], tender.get("smallest_share", 0),
-                                       part_limit(tender, part), part,
-                                       [supplier["quotes"][part["name"]] for supplier in suppliers]]))
-               for part in tender["parts"]]
-    choices = list(itertools.product([False, True], repeat=len(suppliers)))
-    freights = [sum(supplier["freight"] for supplier, is_used in zip(suppliers, used) if is_used)
-                for used in choices]
-    return min(tuple(map(sum, zip((0, 0, 0, freight), *splits)))
-               for used, freight, *splits in zip(choices, freights, *by_part)
-               if sum(used) <= tender.get("max_suppliers", math.inf))
-
-
-@functools.cache  # Lifting a policy leaves most parts as they were.
-def best_splits(terms):
-    """Returns one part's best rank for each choice of the suppliers that may be used."""
-    source_share, smallest_share, max_lines, part, quotes = json.loads(terms)
-    need, tender = part["need"], {"second_source_share": source_share}
-
-    def with_quote(table, quote, is_used):  # It maps (units, sources, lines) to the least (owed, cost).
-        most = quote["capacity"]
-        if "share_cap" in part:
-            most = min(most, need * part["share_cap"] // 100)
-        after = {}
-        for units in range(0, most + 1 if is_used else 1, quote["pack_size"]):
-            if 0 < units < max(quote["minimum_units"], need * smallest_share / 100):
-                continue
-            short = max(0, promised_units(part, quote) - units)
-            goods = units * last_reached(quote["breaks"], units, "price", quote["price"])
-            counts = bool(part.get("critical")) and is_source(tender, part, units)
-            new_line = units > 0 and max_lines < len(quotes)
-            for (bought, sources, lines), (owed, cost) in table.items():
-                if lines + new_line > max_lines:
-                    continue
-                state = min(need, bought + units), min(2, sources + counts), lines + new_line
-                rank = owed + short, cost + goods
-                after[state] = min(rank, after.get(state, rank))
-        return after
-
-    tables = [{(0, 0, 0): (0, 0)}]
-    for quote in quotes:
-        tables = [with_quote(table, quote, is_used) for table in tables for is_used in (False, True)]
-    wanted = 2 if part.get("critical") else 0
-    return [min((owed, need - bought, wanted - sources, cost)
-                for (bought, sources, _), (owed, cost) in table.items()) for table in tables]
-
-
-def gaps(tender, orders):
-    owed = uncovered = missing = 0
-    for part in tender["parts"]:
-        units = [bought.get(part["name"], 0) for bought in orders]
-        owed += sum(max(0, promised_units(part, supplier["quotes"].get(part["name"], {})) - given)
-                    for supplier, given in zip(tender["suppliers"], units))
-        uncovered += max(0, part["need"] - sum(units))
-        if part.get("critical"):
-            missing += max(0, 2 - sum(is_source(tender, part, given) for given in units))
-    return owed, uncovered, missing
 
 
 def check_against_exact_answers():
