@@ -8,7 +8,7 @@ from collections import Counter
 from fractions import Fraction
 
 from support.program import DEFAULT_STEPS, number, run
-from support.tenders import extremes, factory, with_decoys, with_limits
+from support.tenders import example, extremes, factory, with_decoys, with_limits
 
 HEADER = "supplier,kind,part,packs,units,price,amount"
 
@@ -58,10 +58,8 @@ def with_awkward_names(tender):
 
 
 def check_example():
-    with open(os.path.join(os.path.dirname(__file__), "../examples/factory.json")) as file:
-        example = json.load(file)
-    assert sum(compare(example, DEFAULT_STEPS).values()) == number("185,885.55")
-    limited = {**example, "max_suppliers": 3, "max_suppliers_per_part": 2, "smallest_share": 10}
+    assert sum(compare(example(), DEFAULT_STEPS).values()) == number("185,885.55")
+    limited = {**example(), "max_suppliers": 3, "max_suppliers_per_part": 2, "smallest_share": 10}
     assert compare(limited, DEFAULT_STEPS) == {
         "Ashby": number("81,557.00"), "Brandt": number("86,947.25"), "Dalton": number("20,335.00")}
 

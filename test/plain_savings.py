@@ -5,14 +5,13 @@ It tries handing each printed line to another supplier. If only one policy forbi
 costs at least what it would save. This needs no best award to compare with, so it works at any size.
 """
 import itertools
-import json
 import math
 from collections import namedtuple
 from fractions import Fraction
 
 from support.audit import audit_all, lacks
 from support.program import DEFAULT_STEPS
-from support.rules import last_reached, lifted, unit_value
+from support.rules import in_fractions, last_reached, lifted, unit_value
 from support.tenders import factory
 
 # The sums for one line, or for a whole order. `value` is what counts toward a supplier's cap.
@@ -62,7 +61,7 @@ def transfers(tender, split):
 
 def understated(tender, award):
     """Yields each policy that's said to cost too little, with its figure and a plain saving."""
-    tender = json.loads(json.dumps(tender), parse_float=Fraction)
+    tender = in_fractions(tender)
     parts, suppliers = {part["name"]: part for part in tender["parts"]}, tender["suppliers"]
     values = {name: unit_value(tender, part) for name, part in parts.items()}
     all_needs = sum(part["need"] * values[name] for name, part in parts.items())

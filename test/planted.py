@@ -4,27 +4,14 @@
 With --long, as slow/large_tenders.sh runs it, they have up to 2,000 parts and the default budget.
 """
 import itertools
-import json
 import math
 import random
 import sys
-from fractions import Fraction
 
-from support.audit import audit_all, check_limits, needs_table, order_table, totals_table
+from support.audit import audit_all, rank
 from support.program import DEFAULT_STEPS
-from support.rules import gaps, last_reached, lifted
+from support.rules import last_reached, lifted
 from support.tenders import supplier, tender
-
-
-def rank(terms, orders):
-    """Also checks that the orders could be placed."""
-    terms = json.loads(json.dumps(terms), parse_float=Fraction)
-    totals = [order_table(bidder, terms["parts"], bought)[1] if bought else 0
-              for bidder, bought in zip(terms["suppliers"], orders)]
-    check_limits(terms, orders)
-    totals_table(terms, orders, totals)
-    needs_table(terms, orders)
-    return *gaps(terms, orders), sum(totals)
 
 
 def cheapest_first(terms, chosen):

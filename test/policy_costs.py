@@ -8,27 +8,15 @@ import os
 import sys
 
 from support.audit import audit_all
-from support.exact import best_rank
+from support.exact import check_against_exact_answers
 from support.program import DEFAULT_STEPS
-from support.rules import gaps, lifted
 from support.tenders import factory, loosely_tied
 
 BEST_KNOWN = os.path.join(os.path.dirname(__file__), "best_known.json")
 
 
-def check_against_exact_answers():
-    tenders = [loosely_tied(seed) for seed in range(4)]
-    misses = []
-    for tender, award in zip(tenders, audit_all((tender, DEFAULT_STEPS) for tender in tenders)):
-        assert (*gaps(tender, award.orders), award.cost) == best_rank(tender)
-        for policy, said in award.added.items():
-            relaxed = lifted(tender, policy)
-            own = (*gaps(relaxed, award.orders), award.cost)
-            exact = tuple(a - b for a, b in zip(own, best_rank(relaxed)))
-            assert said[:3] == exact[:3], (policy, said, exact)
-            assert 0 <= exact[3] - said[3] <= award.cost * 0.0005, (policy, said, exact)
-            if said != exact:
-                misses.append(policy)
+def check_loosely_tied():
+    misses = check_against_exact_answers([loosely_tied(seed) for seed in range(4)], margin=0.0005)
 
     # On twelve such tenders, about one figure in a hundred missed. These four have 83.
     assert len(misses) <= 2, misses
@@ -76,5 +64,5 @@ if __name__ == "__main__":
     if sys.argv[1:] == ["--record"]:
         record_best_known()
     else:
-        check_against_exact_answers()
+        check_loosely_tied()
         check_against_best_known()

@@ -1,10 +1,7 @@
 #!/usr/bin/env python3
 """Audits the report on large, odd and extreme tenders, with budgets from one step up."""
-import json
-import os
-
 from support.audit import audit
-from support.tenders import extremes, factory, with_decoys, with_limits
+from support.tenders import example, extremes, factory, with_decoys, with_limits
 
 if __name__ == "__main__":
     audit(factory(1, 500), 10_000_000)
@@ -15,8 +12,7 @@ if __name__ == "__main__":
         tender = {**factory(seed, 12), "second_source_share": share}
         tender["parts"][0].update(need=0, critical=True)
         audit(tender, 10 ** (2 + seed // 6))
-    with open(os.path.join(os.path.dirname(__file__), "../examples/factory.json")) as example:
-        audit(json.load(example), 100_000)
+    audit(example(), 100_000)
     audit(extremes(), 1_000_000)
     audit({**with_limits(0, factory(1, 500)), "max_suppliers": 4}, 10_000_000)
     for seed in range(60):

@@ -8,7 +8,7 @@ from support.program import DEFAULT_STEPS
 from support.rules import last_reached
 
 
-def check_against_exact_answer(seed):
+def check_sixty_parts(seed):
     """With only freight to tie the parts together, the best cost can be worked out exactly."""
     rng = random.Random(seed)
     parts = [{"name": f"part {p}", "need": rng.randint(10, 40)} for p in range(60)]
@@ -52,4 +52,4 @@ if __name__ == "__main__":
     check_tight_caps([20] * 5, 100, gears, [42.4, 42.9, 43.4, 43.9, 41.9], 5103)
     check_tight_caps([40, 30, 20, 10], 1000, gears, [42.4, 42.9, 43.4, 41.9], 50_330)
     for seed in range(4):
-        check_against_exact_answer(seed)
+        check_sixty_parts(seed)

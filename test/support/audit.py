@@ -2,7 +2,6 @@
 
 The audit works from the README's words in exact fractions, and shares nothing with the program.
 """
-import json
 import math
 import re
 from collections import namedtuple
@@ -11,7 +10,8 @@ from fractions import Fraction
 from itertools import zip_longest
 
 from .program import number, run
-from .rules import is_source, last_reached, part_limit, policies, promised_units, unit_value
+from .rules import (gaps, in_fractions, is_source, last_reached, part_limit, policies, promised_units,
+                    unit_value)
 
 COMPLETE = ("Every need is covered, every contract is honored, "
             "and every critical part has a second source.")
@@ -138,7 +138,7 @@ def read_policies(tender, rows):
 def audit(tender, steps, seed=0):
     """Reads only the quantities and the policies' figures, and works out the rest of the report."""
     code, report = run(tender, steps, seed)
-    tender = json.loads(json.dumps(tender), parse_float=Fraction)
+    tender = in_fractions(tender)
     tables, expected, orders, totals = dict(report), [], [], []
     for supplier in tender["suppliers"]:
         title = f"Order from {supplier['name']}"
@@ -170,3 +170,14 @@ def audit(tender, steps, seed=0):
 def audit_all(runs):
     with ThreadPoolExecutor(4) as pool:
         return list(pool.map(lambda arguments: audit(*arguments), runs))
+
+
+def rank(tender, orders):
+    """Returns (units owed, units uncovered, missing sources, cost), if the orders could be placed."""
+    tender = in_fractions(tender)
+    totals = [order_table(supplier, tender["parts"], bought)[1] if bought else 0
+              for supplier, bought in zip(tender["suppliers"], orders)]
+    check_limits(tender, orders)
+    totals_table(tender, orders, totals)
+    needs_table(tender, orders)
+    return *gaps(tender, orders), sum(totals)

@@ -1,10 +1,12 @@
-"""Works out the very best award for a tender from `tenders.loosely_tied`."""
+"""Works out the very best award for a tender from `tenders.loosely_tied`, to judge the program's by."""
 import functools
 import itertools
 import json
 import math
 
-from .rules import is_source, last_reached, part_limit, promised_units
+from .audit import audit_all
+from .program import DEFAULT_STEPS
+from .rules import gaps, is_source, last_reached, lifted, part_limit, promised_units
 
 
 def best_rank(tender):
@@ -54,3 +56,22 @@ def best_splits(terms):
     wanted = 2 if part.get("critical") else 0
     return [min((owed, need - bought, wanted - sources, cost)
                 for (bought, sources, _), (owed, cost) in table.items()) for table in tables]
+
+
+def check_against_exact_answers(tenders, margin):
+    """Each award has to be the best there is, and each policy's gaps exact.
+
+    A policy's cost may be too low by `margin` times the total. Returns the policies that are low at all.
+    """
+    misses = []
+    for tender, award in zip(tenders, audit_all((tender, DEFAULT_STEPS) for tender in tenders)):
+        assert (*gaps(tender, award.orders), award.cost) == best_rank(tender)
+        for policy, said in award.added.items():
+            relaxed = lifted(tender, policy)
+            own = (*gaps(relaxed, award.orders), award.cost)
+            exact = tuple(a - b for a, b in zip(own, best_rank(relaxed)))
+            assert said[:3] == exact[:3], (policy, said, exact)
+            assert 0 <= exact[3] - said[3] <= award.cost * margin, (policy, said, exact)
+            if said != exact:
+                misses.append(policy)
+    return misses

@@ -3,8 +3,14 @@
 `orders` has a dictionary for each supplier, from a part's name to its units.
 """
 import copy
+import json
 import math
 from fractions import Fraction
+
+
+def in_fractions(tender):
+    """A copy whose decimals are exact, so that its sums can be checked to the cent."""
+    return json.loads(json.dumps(tender), parse_float=Fraction)
 
 
 def last_reached(tiers, amount, field, otherwise):

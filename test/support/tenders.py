@@ -1,5 +1,12 @@
 """Made-up tenders, as the dictionaries that the program reads as JSON."""
+import json
+import os
 import random
+
+
+def example():
+    with open(os.path.join(os.path.dirname(__file__), "../../examples/factory.json")) as file:
+        return json.load(file)
 
 
 def supplier(name, part_count, quote, **terms):
