@@ -1,6 +1,8 @@
 // These tests run the real main on a simulated machine.
 import json
 import server/scenarios { CommandResult, run_command }
+import ./amounts { UnitMoney }
+import ./inputs { field, file, motors_and_frames, part, quote, supplier, three_bids_for_gears }
 
 const factory: [u8] = embed "../examples/factory.json"
 
@@ -25,7 +27,7 @@ test "prints the library's plan, for the budget and seed that are given" with sc
 
 test "an award that falls short is printed, and exits with 1" with scenarios {
   with_tool(() => {
-    outcome = run_command("-", input: `{"parts": [{"name": "gear", "need": 3}], "suppliers": []}`)
+    outcome = run_command("-", input: file([part("gear", need: 3)], []))
     expect outcome.exit_code == 1
       and outcome.stdout.contains("gear: the need is uncovered by 3 units")
   })
@@ -57,10 +59,8 @@ test "a refusal names the part whose quote is wrong, in a file of one line" with
     `{"price": 1, "capacity": 10, "pack": 5}`,
     `{"price": 1, "capacity": 10, "breaks": [{"from": 5, "price": 2}]}`,
   )
-  input = `{"parts": [{"name": "Seal", "need": 10}, {"name": "Gear", "need": 10}], "suppliers": `
-    + `[{"name": "Acme", "quotes": {"Seal": {"price": 1, "capacity": 10}, "Gear": `
-    + gear
-    + `}}]}`
+  acme = supplier("Acme", [quote("Seal", 1, capacity: 10), field("Gear", gear)])
+  input = file([part("Seal", need: 10), part("Gear", need: 10)], [acme])
   with_tool(() => {
     outcome = run_command("-", input: input)
     expect outcome.exit_code == 2 and outcome.stdout == "" and outcome.stderr.lines().size == 1
@@ -91,7 +91,7 @@ const bad_quotes: List<Text> = [
 ]
 
 test "any mistake in any quote is refused with its part's whole name, on one safe line" (
-  supplier: u8,
+  bidder: u8,
   position: u8,
   name_end: Text,
   padding: u8,
@@ -100,14 +100,13 @@ test "any mistake in any quote is refused with its part's whole name, on one saf
   // Many programs write a letter such as this one as an escape.
   name = "Gear {"ä".repeat(padding)}{name_end}"
   key = json.quote(name).replace("ä", `\u00e4`)
-  comma = if is_on_one_line { ", " } else { ",\n" }
-  good = List.filled_by(3, p => `"Seal ` + "{p}" + `": {"price": 1, "capacity": 1}`)
+  line_break = if is_on_one_line { "" } else { "\n" }
+  good = List.filled_by(3, p => quote("Seal {p}", 1, capacity: 1))
   with_tool(() => {
     for bad in bad_quotes {
       var quotes = List.filled(12, good)
-      quotes[supplier % 12].insert(position % 4, "{key}: {bad.replace("NAME", key)}")
-      suppliers = quotes.map(own => `{"name": "Acme", "quotes": {` + own.join(comma) + "}}")
-      input = `{"parts": [], "suppliers": [` + suppliers.join(comma) + "]}"
+      quotes[bidder % 12].insert(position % 4, "{key}: {bad.replace("NAME", key)}")
+      input = file([], quotes.map(own => supplier("Acme", own.map(it => line_break + it))))
 
       outcome = run_command("-", input: input)
       line = outcome.stderr.trim_suffix("\n")
@@ -121,10 +120,8 @@ test "any mistake in any quote is refused with its part's whole name, on one saf
 test "no character in a quote's key can make a refusal unsafe to print" with scenarios {
   var name = ""
   for code in 0..0x2100 { name.push_char(try Char.of(u32(code))) }
-  quote = each(`{}`, `{"price": 1, "capacity": 1}`)  // The second is only for an unknown part.
-  input = `{"parts": [], "suppliers": [{"name": "Acme", "quotes": {`
-    + "{json.quote(name)}: {quote}"
-    + `}}]}`
+  terms = each(`{}`, `{"price": 1, "capacity": 1}`)  // The second is only for an unknown part.
+  input = file([], [supplier("Acme", [field(name, terms)])])
   with_tool(() => {
     outcome = run_command("-", input: input)
     expect outcome.exit_code == 2
@@ -153,26 +150,13 @@ fn expect_report(input: Str, exit_code: u8, lines: [Str]) {
 const last_without_warning = "This is the best found in 50,000 steps. A better award may exist."
 const warning = "A policy shown at 0.00 may still have a cost: no saving was found without it."
 
-fn motors_and_frames(coles_quote: Str, other_parts: Str = "") -> Text {
-  `{"parts": [{"name": "Motor", "need": 10}, {"name": "Frame", "need": 10}`
-    + other_parts
-    + `],`
-    + `"suppliers": [`
-    + `{"name": "Acme", "share_cap": 30, "quotes": {"Motor": {"price": 100, "capacity": 10}}},`
-    + `{"name": "Bell", "quotes": {"Motor": {"price": 110, "capacity": 10},`
-    + `"Frame": {"price": 100, "capacity": 10}}},`
-    + `{"name": "Cole", "quotes": {`
-    + coles_quote
-    + `}}]}`
-}
-
 test "a low quote that can't be bought from doesn't defeat a cap" with scenarios {
-  quote = each(
-    `"Motor": {"price": 1, "capacity": 0}`,
-    `"Motor": {"price": 1, "capacity": 9, "pack_size": 10}`,
-    `"Motor": {"price": 1, "capacity": 9, "pack_size": 5, "minimum_units": 6}`,
+  low = each(
+    quote("Motor", 1, capacity: 0),
+    quote("Motor", 1, capacity: 9, terms: `"pack_size": 10`),
+    quote("Motor", 1, capacity: 9, terms: `"pack_size": 5, "minimum_units": 6`),
   )
-  with_tool(() => expect_report(motors_and_frames(quote), 0, [
+  with_tool(() => expect_report(motors_and_frames([low]), 0, [
     "Motor 6 x 1 6 100.0000 600.00 0.00",
     "Motor 4 x 1 4 110.0000 440.00 0.00",
     "Frame 10 x 1 10 100.0000 1,000.00 0.00",
@@ -185,7 +169,7 @@ test "a low quote that can't be bought from doesn't defeat a cap" with scenarios
 }
 
 test "nor does a low quote for a single unit" with scenarios {
-  with_tool(() => expect_report(motors_and_frames(`"Motor": {"price": 1, "capacity": 1}`), 0, [
+  with_tool(() => expect_report(motors_and_frames([quote("Motor", 1, capacity: 1)]), 0, [
     "Motor 6 x 1 6 100.0000 600.00 0.00",
     "Motor 3 x 1 3 110.0000 330.00 0.00",
     "Motor 1 x 1 1 1.0000 1.00 0.00",
@@ -197,14 +181,14 @@ test "nor does a low quote for a single unit" with scenarios {
 
 test "a low quote sets a part's value once it offers half of the need" with scenarios {
   with_tool(() => {
-    expect_report(motors_and_frames(`"Motor": {"price": 50, "capacity": 4}`), 0, [
+    expect_report(motors_and_frames([quote("Motor", 50, capacity: 4)]), 0, [
       "Motor 4 x 1 4 50.0000 200.00 0.00",
       "Acme 600.00 30.00% 30%",
       "Total 1,800.00",
       "Share cap on Acme 0.00",
       warning,
     ])
-    expect_report(motors_and_frames(`"Motor": {"price": 50, "capacity": 5}`), 0, [
+    expect_report(motors_and_frames([quote("Motor", 50, capacity: 5)]), 0, [
       "Motor 5 x 1 5 50.0000 250.00 0.00",
       "Acme 500.00 16.67% 30%",
       "Total 1,750.00",
@@ -215,8 +199,7 @@ test "a low quote sets a part's value once it offers half of the need" with scen
 }
 
 test "a dear part that nobody can deliver doesn't loosen a cap" with scenarios {
-  input =
-    motors_and_frames(`"Pump": {"price": 1000, "capacity": 0}`, `, {"name": "Pump", "need": 10}`)
+  input = motors_and_frames([quote("Pump", 1000, capacity: 0)], [part("Pump", need: 10)])
   with_tool(() => expect_report(input, 1, [
     "Motor 6 x 1 6 100.0000 600.00 0.00",
     "Total 2,040.00",
@@ -226,35 +209,29 @@ test "a dear part that nobody can deliver doesn't loosen a cap" with scenarios {
 }
 
 // Each bid is a cap, and the prices of a gear and a pump.
-fn gears_and_pumps(need: Int, bids: [(Int, Str, Str)]) -> Text {
+fn gears_and_pumps(need: Int, bids: [(Int, UnitMoney, UnitMoney)]) -> Text {
   var suppliers = List<Text>()
   for s, (cap, gear, pump) in bids {
-    suppliers.push("""
-      \{"name": "{s}", "share_cap": {cap}, "quotes": \{
-        "Gear": \{"price": {gear}, "capacity": {need}},
-        "Pump": \{"price": {pump}, "capacity": {need}}}}
-      """)
+    quotes: List<Text> = [quote("Gear", gear, need), quote("Pump", pump, need)]
+    suppliers.push(supplier("{s}", quotes, field("share_cap", cap)))
   }
 
-  """
-    \{"parts": [\{"name": "Gear", "need": {need}}, \{"name": "Pump", "need": {need}}],
-     "suppliers": [{suppliers.join(", ")}]}
-    """
+  file([part("Gear", need), part("Pump", need)], suppliers)
 }
 
 test "caps that add up to 100% leave no need uncovered" with scenarios {
   five = gears_and_pumps(100, [
-    (20, "7.13", "42.40"),
-    (20, "7.63", "42.90"),
-    (20, "8.13", "43.40"),
-    (20, "8.63", "43.90"),
-    (20, "9.13", "41.90"),
+    (20, 7.13, 42.40),
+    (20, 7.63, 42.90),
+    (20, 8.13, 43.40),
+    (20, 8.63, 43.90),
+    (20, 9.13, 41.90),
   ])
   four = gears_and_pumps(1000, [
-    (40, "7.13", "42.40"),
-    (30, "7.63", "42.90"),
-    (20, "8.13", "43.40"),
-    (10, "8.63", "41.90"),
+    (40, 7.13, 42.40),
+    (30, 7.63, 42.90),
+    (20, 8.13, 43.40),
+    (10, 8.63, 41.90),
   ])
 
   with_tool(() => {
@@ -268,20 +245,10 @@ test "caps that add up to 100% leave no need uncovered" with scenarios {
   })
 }
 
-// `top` is any other fields of the file, each with a comma after it.
-fn tender_json(top: Str, parts: Str, bids: [(Str, Str)]) -> Text {
-  suppliers = bids.map(((name, terms)) => `{"name": "` + name + `", ` + terms + "}")
-  "\{" + top + `"parts": [` + parts + `], "suppliers": [` + suppliers.join(", ") + "]}"
-}
-
 fn gears_in_packs(bells_capacity: Int) -> Text {
-  tender_json(`"smallest_share": 10,`, `{"name": "Gear", "need": 121}`, [
-    ("Acme", `"quotes": {"Gear": {"price": 10, "capacity": 116}}`),
-    (
-      "Bell",
-      `"quotes": {"Gear": {"price": 12, "pack_size": 4, "capacity": ` + "{bells_capacity}}}",
-    ),
-  ])
+  acme = supplier("Acme", [quote("Gear", 10, capacity: 116)])
+  bell = supplier("Bell", [quote("Gear", 12, bells_capacity, `"pack_size": 4`)])
+  file([part("Gear", need: 121)], [acme, bell], `"smallest_share": 10`)
 }
 
 test "a line is raised to the smallest share, or left out if it can't be" with scenarios {
@@ -304,9 +271,8 @@ test "a line is raised to the smallest share, or left out if it can't be" with s
 }
 
 test "a quote that the smallest share keeps out still sets its part's value" with scenarios {
-  input = motors_and_frames(`"Motor": {"price": 50, "capacity": 5}`)
-    .replace(`"share_cap": 30`, `"share_cap": 35`)
-    .replace(`"parts"`, `"smallest_share": 60, "parts"`)
+  low = quote("Motor", 50, capacity: 5)
+  input = motors_and_frames([low], acmes_cap: 35, terms: `"smallest_share": 60`)
   with_tool(() => expect_report(input, 0, [
     "Motor 10 x 1 10 100.0000 1,000.00 0.00",
     "Acme 1,000.00 33.34% 35%",
@@ -320,29 +286,19 @@ test "a quote that the smallest share keeps out still sets its part's value" wit
   ]))
 }
 
-test "a smallest share has to be a percentage, and one of 0 changes nothing" with scenarios {
-  input = motors_and_frames("")
-  share = each("-1", "100.01", "0.001")
+test "a smallest share has to be a percentage" with scenarios {
+  input = motors_and_frames(terms: field("smallest_share", each("-1", "100.01", "0.001")))
   with_tool(() => {
-    bad = run_command(
-      "-",
-      input: input.replace(`"parts"`, `"smallest_share": ` + share + `, "parts"`),
-    )
-    expect bad.exit_code == 2 and bad.stderr.starts_with(`award: "smallest_share": `)
-    expect run_command(
-      "- --steps 500",
-      input: input.replace(`"parts"`, `"smallest_share": 0, "parts"`),
-    ) == run_command("- --steps 500", input: input)
+    outcome = run_command("-", input: input)
+    expect outcome.exit_code == 2 and outcome.stderr.starts_with(`award: "smallest_share": `)
   })
 }
 
-// `terms` is any other fields of the part, each with a comma before it.
-fn three_bids_for_gears(top: Str, terms: Str = "") -> Text {
-  tender_json(top, `{"name": "Gear", "need": 100` + terms + "}", [
-    ("Acme", `"quotes": {"Gear": {"price": 10, "capacity": 60}}`),
-    ("Bell", `"quotes": {"Gear": {"price": 11, "capacity": 30}}`),
-    ("Cole", `"quotes": {"Gear": {"price": 12, "capacity": 100}}`),
-  ])
+test "a smallest share of 0 changes nothing" with scenarios {
+  with_tool(() => {
+    expect run_command("- --steps 500", input: motors_and_frames(terms: `"smallest_share": 0`))
+      == run_command("- --steps 500", input: motors_and_frames())
+  })
 }
 
 const acme_and_cole: List<Str> = [
@@ -354,11 +310,11 @@ const acme_and_cole: List<Str> = [
 test "a part goes to no more suppliers than the limit per part" with scenarios {
   with_tool(() => {
     expect_report(
-      three_bids_for_gears(`"max_suppliers_per_part": 2,`),
+      three_bids_for_gears(`"max_suppliers_per_part": 2`),
       0,
       acme_and_cole + ["Limit on suppliers per part 30.00", last_without_warning],
     )
-    expect_report(three_bids_for_gears(`"max_suppliers_per_part": 1,`), 0, [
+    expect_report(three_bids_for_gears(`"max_suppliers_per_part": 1`), 0, [
       "Gear 100 x 1 100 12.0000 1,200.00 0.00",
       "Total 1,200.00",
       "Limit on suppliers per part 150.00",
@@ -368,7 +324,7 @@ test "a part goes to no more suppliers than the limit per part" with scenarios {
 }
 
 test "a part's own limit replaces the general one, and has its own row" with scenarios {
-  input = three_bids_for_gears(`"max_suppliers_per_part": 1,`, `, "max_suppliers": 2`)
+  input = three_bids_for_gears(`"max_suppliers_per_part": 1`, `"max_suppliers": 2`)
   with_tool(
     () => expect_report(
       input,
@@ -384,7 +340,7 @@ test "a part's own limit replaces the general one, and has its own row" with sce
 }
 
 test "a limit of 1 per part lets a critical part have two, even with that lifted" with scenarios {
-  input = three_bids_for_gears(`"max_suppliers_per_part": 1,`, `, "critical": true`)
+  input = three_bids_for_gears(`"max_suppliers_per_part": 1`, `"critical": true`)
   with_tool(
     () => expect_report(
       input,
@@ -401,19 +357,19 @@ test "a limit of 1 per part lets a critical part have two, even with that lifted
 
 test "a limit on suppliers has to be a whole number, 1 or more" with scenarios {
   limit = each("0", "-1", "1.5", `"2"`, "true")
-  (field, input) = each(
-    ("max_suppliers", three_bids_for_gears(`"max_suppliers": ` + limit + ",")),
-    ("max_suppliers_per_part", three_bids_for_gears(`"max_suppliers_per_part": ` + limit + ",")),
-    ("parts[0].max_suppliers", three_bids_for_gears("", `, "max_suppliers": ` + limit)),
+  (path, input) = each(
+    ("max_suppliers", three_bids_for_gears(field("max_suppliers", limit))),
+    ("max_suppliers_per_part", three_bids_for_gears(field("max_suppliers_per_part", limit))),
+    ("parts[0].max_suppliers", three_bids_for_gears(gear_terms: field("max_suppliers", limit))),
   )
   with_tool(() => {
     outcome = run_command("-", input: input)
-    expect outcome.exit_code == 2 and outcome.stderr.starts_with("award: \"{field}\": ")
+    expect outcome.exit_code == 2 and outcome.stderr.starts_with("award: \"{path}\": ")
   })
 }
 
 test "a critical part whose own limit is 1 is refused by name" with scenarios {
-  input = three_bids_for_gears("", `, "critical": true, "max_suppliers": 1`)
+  input = three_bids_for_gears(gear_terms: `"critical": true, "max_suppliers": 1`)
   with_tool(() => {
     expect run_command("-", input: input)
       == refusal(`"Gear" is critical, so its max_suppliers can't be 1`)
@@ -422,20 +378,15 @@ test "a critical part whose own limit is 1 is refused by name" with scenarios {
 
 // Acme may be promised some of the pumps, and Cole some of the gears.
 fn three_bids_for_both(limit: Int, acmes_pumps: Int = 0, coles_gears: Int = 0) -> Text {
-  """
-    \{"max_suppliers": {limit},
-     "parts": [\{"name": "Gear", "need": 100}, \{"name": "Pump", "need": 100}],
-     "suppliers": [
-      \{"name": "Acme", "quotes": \{
-        "Gear": \{"price": 10, "capacity": 100},
-        "Pump": \{"price": 24, "capacity": 100, "promised_share": {acmes_pumps}}}},
-      \{"name": "Bell", "quotes": \{
-        "Gear": \{"price": 11, "capacity": 100},
-        "Pump": \{"price": 21, "capacity": 100}}},
-      \{"name": "Cole", "quotes": \{
-        "Gear": \{"price": 15, "capacity": 100, "promised_share": {coles_gears}},
-        "Pump": \{"price": 20, "capacity": 100}}}]}
-    """
+  acmes_pump = quote("Pump", 24, terms: field("promised_share", acmes_pumps))
+  coles_gear = quote("Gear", 15, terms: field("promised_share", coles_gears))
+  suppliers: List<Text> = [
+    supplier("Acme", [quote("Gear", 10), acmes_pump]),
+    supplier("Bell", [quote("Gear", 11), quote("Pump", 21)]),
+    supplier("Cole", [coles_gear, quote("Pump", 20)]),
+  ]
+
+  file([part("Gear"), part("Pump")], suppliers, field("max_suppliers", limit))
 }
 
 test "the best single supplier needn't be one of the best two" with scenarios {
@@ -478,7 +429,7 @@ test "a supplier with a contract counts toward the limit, which never gives way"
 }
 
 test "a limit of 1 in all leaves a critical part without a second source" with scenarios {
-  input = three_bids_for_gears(`"max_suppliers": 1,`, `, "critical": true`)
+  input = three_bids_for_gears(`"max_suppliers": 1`, `"critical": true`)
   with_tool(() => expect_report(input, 1, [
     "Cole 1,200.00 100.00%",
     "Total 1,200.00",
@@ -500,9 +451,8 @@ test "--csv prints just the library's CSV, for the budget and seed that are give
 }
 
 test "with --csv, what the award lacks goes to standard error" with scenarios {
-  input = tender_json("", `{"name": "Gear", "need": 100, "critical": true}`, [
-    ("Acme", `"quotes": {"Gear": {"price": 10, "capacity": 60, "promised_share": 75}}`),
-  ])
+  acme = supplier("Acme", [quote("Gear", 10, capacity: 60, terms: `"promised_share": 75`)])
+  input = file([part("Gear", terms: `"critical": true`)], [acme])
   with_tool(() => {
     expect run_command("- --csv --steps 1000", input: input) == CommandResult {
       exit_code: 1,
@@ -521,7 +471,7 @@ test "with --csv, what the award lacks goes to standard error" with scenarios {
 }
 
 test "with --csv, bad input is refused without even the header" with scenarios {
-  input = tender_json("", `{"name": "Gear", "need": -1}`, [])
+  input = file([part("Gear", need: -1)], [])
   with_tool(() => {
     expect run_command("- --csv", input: input)
       == refusal(`"parts[0].need": must be 0 to 1000000000000`)
@@ -529,16 +479,11 @@ test "with --csv, bad input is refused without even the header" with scenarios {
 }
 
 test "a row says so when its saving comes from giving up another second source" with scenarios {
-  parts = `{"name": "Motor", "need": 100, "critical": true}, `
-    + `{"name": "Gear", "need": 100, "critical": true}`
-  input = tender_json(`"max_suppliers": 2,`, parts, [
-    (
-      "Acme",
-      `"quotes": {"Motor": {"price": 100, "capacity": 100}, "Gear": {"price": 10, "capacity": 100}}`,
-    ),
-    ("Bell", `"quotes": {"Motor": {"price": 300, "capacity": 100, "promised_share": 10}}`),
-    ("Cole", `"quotes": {"Gear": {"price": 11, "capacity": 100}}`),
-  ])
+  parts = ["Motor", "Gear"].map(name => part(name, terms: `"critical": true`))
+  acme = supplier("Acme", [quote("Motor", 100), quote("Gear", 10)])
+  bell = supplier("Bell", [quote("Motor", 300, terms: `"promised_share": 10`)])
+  cole = supplier("Cole", [quote("Gear", 11)])
+  input = file(parts, [acme, bell, cole], `"max_suppliers": 2`)
   with_tool(() => expect_report(input, 1, [
     "Total 13,000.00",
     "Gear: there's no second source",
@@ -556,11 +501,9 @@ test "a row says so when its saving comes from leaving another need uncovered" w
     (100, "49,800.00 without it, a wider gap on Motor"),
     (101, "49,798.00 uncovered units +1, without it, a wider gap on Motor"),
   )
-  parts = `{"name": "Motor", "need": 100}, {"name": "Gear", "need": ` + "{gears}}"
-  input = tender_json(`"max_suppliers": 1,`, parts, [
-    ("Acme", `"quotes": {"Motor": {"price": 500, "capacity": 100, "promised_share": 50}}`),
-    ("Bell", `"quotes": {"Gear": {"price": 2, "capacity": ` + "{gears}}}"),
-  ])
+  acme = supplier("Acme", [quote("Motor", 500, terms: `"promised_share": 50`)])
+  bell = supplier("Bell", [quote("Gear", 2, capacity: gears)])
+  input = file([part("Motor"), part("Gear", need: gears)], [acme, bell], `"max_suppliers": 1`)
   with_tool(() => expect_report(input, 1, [
     "Contract with Acme for Motor {row}",
     "Limit on suppliers in all -{2 * gears}.00 uncovered units +{gears}",
