@@ -1,12 +1,8 @@
 import random
 import ./amounts { Points, UnitMoney }
 import ./bids { Quote, Supplier }
-import ./samples { best_rank, limited_tender, small_tender }
+import ./samples { best_rank, bidder, limited_tender, small_tender }
 import ./tenders { Limits, Part }
-
-fn bidder(name: Str, quote: Quote) -> Supplier {
-  Supplier { name, quotes: Map.of_pairs([("seal", quote)]) }
-}
 
 test "each policy is priced with the others still in force" {
   tender = Tender.new(

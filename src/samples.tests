@@ -5,6 +5,11 @@ import ./awards { Quantities, Rank }
 import ./bids { Discount, PriceBreak, Quote, Supplier }
 import ./tenders { Limits, Part, Tender }
 
+// A supplier that quotes only for the part named "seal".
+pub fn bidder(name: Str, quote: Quote) -> Supplier {
+  Supplier { name, quotes: Map.of_pairs([("seal", quote)]) }
+}
+
 fn percent(edit rng: Rng, low: Int, high: Int) -> Percent { Points(rng.between(low, high)) }
 
 fn sometimes(edit rng: Rng, value: Int) -> Int {

@@ -1,7 +1,7 @@
 import random
 import ./amounts { UnitMoney }
 import ./bids { PriceBreak, Quote, Supplier }
-import ./samples { best_rank, limited_tender, small_tender }
+import ./samples { best_rank, bidder, limited_tender, small_tender }
 import ./tenders { Part }
 
 test "finds the best award of a small tender" {
@@ -36,10 +36,6 @@ test "a search never loses ground from its start" (seed: u64, steps: u8) {
   start = find(tender, [], 300, 1).award
   too_much = List.filled(4, List.filled(4, 100))
   expect find(tender, [too_much, start.quantities()], steps, 2).award.rank() <= start.rank()
-}
-
-fn bidder(name: Str, quote: Quote) -> Supplier {
-  Supplier { name, quotes: Map.of_pairs([("seal", quote)]) }
 }
 
 // Bell's contract has been lifted. The 5 spare seals are what gets Acme's line to its break.
