@@ -60,8 +60,9 @@ test "a limit on suppliers has to be a whole number, 1 or more" with scenarios {
   })
 }
 
-test "a critical part whose own limit is 1 is refused by name" with scenarios {
-  input = three_bids_for_gears(gear_terms: `"critical": true, "max_suppliers": 1`)
+test "a critical part whose own limit is 1 is refused by name, even if unneeded" with scenarios {
+  terms = `"critical": true, "max_suppliers": 1`
+  input = each(three_bids_for_gears(gear_terms: terms), file([part("Gear", 0, terms)], []))
   with_tool(() => {
     expect run_command("-", input: input)
       == refusal(`"Gear" is critical, so its max_suppliers can't be 1`)

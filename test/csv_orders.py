@@ -2,12 +2,10 @@
 """Checks that --csv prints the very award of the report, for the same file, budget and seed."""
 import csv
 import json
-import os
-import subprocess
 from collections import Counter
 from fractions import Fraction
 
-from support.program import DEFAULT_STEPS, number, run
+from support.program import DEFAULT_STEPS, call, number, run
 from support.tenders import example, extremes, factory, with_decoys, with_limits
 
 HEADER = "supplier,kind,part,packs,units,price,amount"
@@ -38,14 +36,13 @@ def compare(tender, steps, seed=0):
         lines += rows_from_report(name, tables.get(f"Order from {name}", []))
     gaps = "".join(f"  {gap}\n" for gap, in tables.get("What this award lacks", []))
 
-    done = subprocess.run([os.environ["PROGRAM"], "-", "--csv", f"--steps={steps}", f"--seed={seed}"],
-                          input=json.dumps(tender).encode(), capture_output=True)
-    assert done.stdout.decode() == "".join(line + "\n" for line in lines)
-    assert done.stderr.decode() == (gaps and "What this award lacks\n" + gaps)
-    assert done.returncode == code
+    csv_code, output, errors = call(tender, "--csv", f"--steps={steps}", f"--seed={seed}")
+    assert output == "".join(line + "\n" for line in lines)
+    assert errors == (gaps and "What this award lacks\n" + gaps)
+    assert csv_code == code
 
     sums = Counter()
-    for row in csv.DictReader(done.stdout.decode().splitlines()):
+    for row in csv.DictReader(output.splitlines()):
         sums[row["supplier"]] += Fraction(row["amount"])
     for name, total, *_ in tables["Totals"][1:-1]:
         assert sums[name] == number(total), (name, sums[name], total)
