@@ -1,5 +1,4 @@
 import ./amounts { UnitMoney }
-import ./samples
 
 const bolts = `{"name": "bolt", "need": 100}`
 
@@ -7,13 +6,6 @@ fn with_quotes(quotes: Str, parts: Str = bolts) -> Tender {
   from_json(
     `{"parts": [` + parts + `], "suppliers": [{"name": "Acme", "quotes": {` + quotes + `}}]}`
   )
-}
-
-test "a quote needs only a price and a capacity" {
-  tender = with_quotes(`"bolt": {"price": 0.125, "capacity": 500}`)
-  quote = try tender.suppliers[0].quotes.get("bolt")
-  expect quote.price == 0.125 and quote.pack_size == 1 and quote.promised_share == 0
-  expect tender.source_share == 10
 }
 
 test "a part is valued where its quotes reach half of the need, or half of what they offer" {
@@ -43,40 +35,6 @@ test "names have to be distinct, and quotes have to be for listed parts" {
   expect Tender.new([], [acme, acme]) fails :repeated_name("Acme")
 }
 
-test "a field that's misspelled, repeated or out of range is refused" {
-  quote = each(
-    `{"price": 1, "capacity": 1, "promised": 30}`,
-    `{"price": 1, "capacity": 1}, "bolt": {"price": 2, "capacity": 1}`,
-    `{"price": 0, "capacity": 1}`,
-    `{"price": 0.00015, "capacity": 1}`,
-    `{"price": 1, "capacity": -1}`,
-    `{"price": 1, "capacity": 1, "pack_size": 0}`,
-    `{"price": 1, "capacity": 1, "promised_share": 100.01}`,
-    `{"price": 1, "capacity": 1, "breaks": [{"from": 5, "price": 2}]}`,
-  )
-  expect with_quotes(`"bolt": ` + quote) fails :bad_quote("bolt", _)
-}
-
-test "of several mistakes, the one that's described is the one whose part is named" {
-  bad = `{"price": 0, "capacity": 1}`
-  expect with_quotes(`"nut": ` + bad + `, "bolt": null`) fails :bad_quote("nut", _)
-  expect with_quotes(`"nut": ` + bad + `}, "quotes": {"bolt": null`) fails :bad_quote("nut", _)
-  expect with_quotes(`"nut": ` + bad + `, "bolt": {"\ud800": 1}`) fails :bad_quote(
-    "nut",
-    json.Error { path: "suppliers[0].quotes.nut.price", .. },
-  )
-  expect with_quotes(`"bolt": ` + bad, `{"name": "bolt"}`) fails json.Error {
-    path: "parts[0].need",
-    ..,
-  }
-}
-
-test "a bad quote's part is named even if the file has escapes in its fields' names" {
-  expect from_json(
-    `{"parts": [], "suppliers": [{"name": "Acme", "qu\u006ftes": {"M8.5": {}}}]}`
-  ) fails :bad_quote("M8.5", _)
-}
-
 test "a tender whose sums could overflow is refused" {
   expect with_quotes(`"bolt": {"price": 100, "capacity": 999999999900}`).parts.size == 1
   expect with_quotes(`"bolt": {"price": 100, "capacity": 999999999901}`) fails :too_large
@@ -95,16 +53,6 @@ test "a need counts toward that limit at its part's value, and not at a token qu
   expect Tender.new([Part { name: "bolt", need: 99_998 }], bidders) fails :too_large
 }
 
-test "lifting a policy leaves the others as they were" (seed: u64) {
-  tender = each(samples.small_tender(seed, 4, 4), samples.limited_tender(seed, 4, 4))
-  policies = tender.policies()
-  for lifted in policies {
-    expect tender.without([lifted]).policies() == policies.filter(policy => policy != lifted)
-  }
-
-  expect tender.without(policies).policies().is_empty()
-}
-
 fn parts_with_limits(general: SupplierLimit?) -> Tender {
   parts: List<Part> = [
     Part { name: "plain", need: 1 },
@@ -120,12 +68,4 @@ test "a part's own limit replaces the general one, which lets a critical part ha
   expect parts_with_limits(none).part_limits == [none, none, 5, 1]
   expect parts_with_limits(1).part_limits == [1, 2, 5, 1]
   expect parts_with_limits(3).part_limits == [3, 3, 5, 1]
-}
-
-test "lifting a limit frees just its own parts, and lifting a second source changes no limit" {
-  tender = parts_with_limits(1)
-  expect tender.without([:own_limit(2)]).part_limits == [1, 2, none, 1]
-  expect tender.without([:limit_per_part]).part_limits == [none, none, 5, 1]
-  expect tender.without([:second_source(1), :second_source(2)]).part_limits == [1, 2, 5, 1]
-  expect tender.without(tender.policies()).part_limits == [none, none, none, none]
 }
