@@ -35,6 +35,12 @@ pub fn Offer.at_most(self, units: Int) -> Int {
   if units < @least { 0 } else { min(units - units % @quote.pack_size, @most) }
 }
 
+// The smallest order that would add about this much to the supplier's goods, or take it off.
+pub fn Offer.units_to_add_goods(self, goods: Money) -> Int {
+  price = @quote.unit_price(@units)
+  @at_least(@units + (goods.units * 100).ceil_div(price.units))
+}
+
 // The totals for one part.
 pub data Need {
   units: Int,
@@ -188,6 +194,29 @@ fn Draft.update_totals(edit self, at: Size, units: Int) {
   offer.units = units
   offer.goods = goods
   offer.freight = freight
+}
+
+// Takes as much of the part's surplus off this offer as its contract and a second source allow.
+pub fn Draft.trim(edit self, at: Size, spares_breaks: Bool) {
+  offer = @offers[at]
+  need = @needs[offer.part]
+  if offer.units == 0 or need.shortage() >= 0 { return }
+
+  var kept = max(offer.promised, offer.units + need.shortage())
+  if offer.units >= need.source_units and need.sources <= need.sources_wanted {
+    kept = max(kept, need.source_units)
+  }
+
+  units = min(offer.units, offer.at_least(kept))
+  if spares_breaks and offer.quote.goods(units) > offer.goods { return }
+  @set(at, units)
+}
+
+// The largest order that the supplier's cap has room for.
+pub fn Draft.units_within_cap(self, offer: Offer) -> Int {
+  account = @accounts[offer.supplier]
+  room = (account.max_value - account.value).floor_div(@needs[offer.part].unit_value)
+  offer.at_most(offer.units + min(room, offer.most))
 }
 
 // False if the offer's supplier has no order, and the limit in all leaves no room for it.

@@ -7,9 +7,8 @@ import random { Rng }
 import ./amounts { Price }
 import ./awards { Gaps }
 import ./drafts { Account, Draft, Offer }
-import ./moves {
-  Mover, buy_surplus, split_around, splits_tried, units_to_add_goods, units_within_cap,
-}
+import ./greedy { split_around }
+import ./moves { Mover, buy_surplus, splits_tried }
 
 const last_reward = 10.0  // At 1, even surplus pays for itself.
 
@@ -128,7 +127,7 @@ fn add_goods(edit draft: Draft, edit mover: Mover, s: Size, is_member: [Bool]) {
     if not draft.accounts[s].is_over_cap() { return }
     cut = line_to_cut(draft, edit mover.rng, s) else return
     if not mover.take_step() { return }
-    kept = if mover.one_in(4) { 0 } else { units_within_cap(draft, draft.offers[cut]) }
+    kept = if mover.one_in(4) { 0 } else { draft.units_within_cap(draft.offers[cut]) }
     split_around(edit draft, cut, kept, is_member)
   }
 }
@@ -136,10 +135,10 @@ fn add_goods(edit draft: Draft, edit mover: Mover, s: Size, is_member: [Bool]) {
 fn choose_units(draft: Draft, edit rng: Rng, at: Size) -> Int {
   offer = draft.offers[at]
   account = draft.accounts[offer.supplier]
-  enough = units_to_add_goods(offer, account.supplier.minimum_order - account.goods)
+  enough = offer.units_to_add_goods(account.supplier.minimum_order - account.goods)
   whole_need = max(offer.units, offer.at_least(draft.needs[offer.part].units))
   match rng.below(6) {
-    0 => min(min(whole_need, enough), units_within_cap(draft, offer))
+    0 => min(min(whole_need, enough), draft.units_within_cap(offer))
     1 => enough
     2 => dearest_order(offer, offer.most)
     3 => dearest_order(offer, whole_need)

@@ -1,9 +1,12 @@
-// Proposes changes to a draft. A good award has most of its quantities at a threshold of some kind,
-// so a move goes straight to one, and then repairs what that upsets elsewhere.
+// Proposes random changes to a draft, and counts them against a budget of steps.
+//
+// A good award has most of its quantities at a threshold of some kind, so a move goes straight to
+// one, and then repairs what that upsets elsewhere.
 import random { Rng }
 import ./amounts { Money }
 import ./awards { Quantities }
 import ./drafts { Draft, Offer }
+import ./greedy
 
 pub type Mover {
   pub rng: Rng,
@@ -37,8 +40,8 @@ pub spec fn splits_tried() -> Int {
   Mover.split_again.calls.size
     + buy_surplus.calls.size
     + borrow_split.calls.size
-    + honor_contracts.calls.size
-    + split_cheaply.calls.size
+    + greedy.honor_contracts.calls.size
+    + greedy.split_cheaply.calls.size
 }
 
 pub fn Mover.one_in(edit self, n: Int) -> Bool { @rng.below(n) == 0 }
@@ -60,89 +63,13 @@ pub fn Mover.propose(edit self, edit draft: Draft, at: Size) {
   }
 
   @split_again(edit draft, at, units)
-  if @one_in(2) { trim(edit draft, at, @spares_breaks) }
+  if @one_in(2) { draft.trim(at, @spares_breaks) }
   @repair(edit draft)
 }
 
 // Splits one part as another award does. The caller has to keep that or undo it.
 pub fn borrow_split(edit draft: Draft, part: Size, other: Quantities) {
   draft.copy_part(part, other)
-}
-
-// Orders what's promised of a part to these suppliers, as far as the caps and its limit allow.
-pub fn honor_contracts(edit draft: Draft, part: Size, is_member: [Bool]) {
-  for at in draft.needs[part].offers.sorted_by(at => -draft.offers[at].promised) {
-    offer = draft.offers[at]
-    if is_member[offer.supplier] { draft.set(at, lawful_rise(draft, offer, offer.promised)) }
-  }
-}
-
-// Adds to a part's orders from these suppliers, the cheapest first, until it's covered and has its
-// sources. It keeps the caps and the part's limit, and ignores minimum orders and discounts.
-pub fn split_cheaply(edit draft: Draft, part: Size, is_member: [Bool], except: Size? = none) {
-  members =
-    draft.needs[part].offers.filter(at => is_member[draft.offers[at].supplier] and at != except)
-  for _ in 0..members.size {
-    need = draft.needs[part]
-    if need.shortage() <= 0 { break }
-
-    // Under a limit, a smaller line would leave too much for the others.
-    enough = need.shortage().ceil_div(max(1, need.max_lines - need.lines))
-    (at, units) = cheapest_rise(
-      draft,
-      members,
-      offer => (offer.units + enough, offer.units + need.shortage()),
-    ) else break
-    draft.set(at, units)
-  }
-
-  source_units = draft.needs[part].source_units
-  for _ in draft.needs[part].sources..draft.needs[part].sources_wanted {
-    (at, units) = cheapest_rise(draft, members, _ => (source_units, source_units)) else break
-    if units >= source_units { draft.set(at, units) }
-  }
-
-  for at in members { trim(edit draft, at, true) }
-}
-
-// Sets one offer, and has the cheapest of these suppliers make up the difference. That's one split.
-pub fn split_around(edit draft: Draft, at: Size, units: Int, is_member: [Bool]) {
-  draft.set(at, units)
-  part = draft.offers[at].part
-  for k in 0..draft.needs[part].offers.size {
-    other = draft.needs[part].offers[k]
-    is_in_the_way = draft.needs[part].lines > draft.needs[part].max_lines
-    if is_in_the_way and other != at and draft.offers[other].promised == 0 { draft.set(other, 0) }
-  }
-
-  split_cheaply(edit draft, part, is_member, at)
-}
-
-// `goals` gives the units that would do for an offer, and the most that are of any use. Returns the
-// offer that comes nearest to the first, and then costs least for each useful unit, with its units.
-fn cheapest_rise(draft: Draft, offers: [Size], goals: fn(Offer) -> (Int, Int)) -> (Size, Int)? {
-  var best: (Size, Int)? = none, best_key = (Int.max_value(), 0.0)
-  for at in offers {
-    offer = draft.offers[at]
-    (enough, wanted) = goals(offer)
-    units = lawful_rise(draft, offer, wanted)
-    useful = min(units, wanted) - offer.units
-    if useful <= 0 { continue }
-    added = offer.quote.goods(units)
-      - offer.goods
-      + offer.quote.freight_per_pack * ((units - offer.units) / offer.quote.pack_size)
-    key = (max(0, enough - units), F64(added.units) / F64(useful))
-    if key < best_key { (best, best_key) = ((at, units), key) }
-  }
-
-  best
-}
-
-// How far toward `wanted` an offer can rise, within its supplier's cap and its part's limit.
-fn lawful_rise(draft: Draft, offer: Offer, wanted: Int) -> Int {
-  need = draft.needs[offer.part]
-  if offer.units == 0 and need.lines >= need.max_lines { return 0 }
-  max(offer.units, min(offer.at_least(wanted), units_within_cap(draft, offer)))
 }
 
 fn Mover.choose_units(edit self, draft: Draft, at: Size) -> Int {
@@ -154,7 +81,7 @@ fn Mover.choose_units(edit self, draft: Draft, at: Size) -> Int {
     1 => offer.at_least(offer.promised)
     2 => offer.at_least(if need.sources_wanted > 0 { need.source_units } else { 1 })
     3 => offer.at_least(need.units)
-    4 => min(offer.at_least(need.units), units_within_cap(draft, offer))
+    4 => min(offer.at_least(need.units), draft.units_within_cap(offer))
     5 => offer.at_least(offer.units + @few() * offer.quote.pack_size)
     6 => offer.at_most(offer.units - @few() * offer.quote.pack_size)
     7 => offer.at_least(@rng.between(0, min(need.units, offer.most)))
@@ -164,7 +91,7 @@ fn Mover.choose_units(edit self, draft: Draft, at: Size) -> Int {
     }
     9 => {
       threshold = @rng.choice(account.supplier.discounts)?.from else account.supplier.minimum_order
-      units_to_add_goods(offer, threshold - account.goods)
+      offer.units_to_add_goods(threshold - account.goods)
     }
     else => {
       // Take over another supplier's order, along with any shortage or less any surplus.
@@ -176,19 +103,6 @@ fn Mover.choose_units(edit self, draft: Draft, at: Size) -> Int {
 
 // From 1 to 8, and more often small.
 fn Mover.few(edit self) -> Int { @rng.between(1, @rng.between(1, 8)) }
-
-// The smallest order that would add about this much to the supplier's goods, or take it off.
-pub fn units_to_add_goods(offer: Offer, goods: Money) -> Int {
-  price = offer.quote.unit_price(offer.units)
-  offer.at_least(offer.units + (goods.units * 100).ceil_div(price.units))
-}
-
-// The largest order that the supplier's cap has room for.
-pub fn units_within_cap(draft: Draft, offer: Offer) -> Int {
-  account = draft.accounts[offer.supplier]
-  room = (account.max_value - account.value).floor_div(draft.needs[offer.part].unit_value)
-  offer.at_most(offer.units + min(room, offer.most))
-}
 
 // Sets one offer, and has the part's other offers make up the difference, in a random order.
 fn Mover.split_again(edit self, edit draft: Draft, at: Size, units: Int) {
@@ -215,32 +129,16 @@ fn Mover.split_again(edit self, edit draft: Draft, at: Size, units: Int) {
     draft.set(other, if is_careful { units_without_repair(draft, other, wanted) } else { wanted })
   }
 
-  for other in reverse @others { trim(edit draft, other, @spares_breaks) }
+  for other in reverse @others { draft.trim(other, @spares_breaks) }
 }
 
 // How far toward `wanted` an offer can rise with its supplier's totals in bounds.
 fn units_without_repair(draft: Draft, at: Size, wanted: Int) -> Int {
   offer = draft.offers[at]
   account = draft.accounts[offer.supplier]
-  units = min(wanted, max(offer.units, units_within_cap(draft, offer)))
+  units = min(wanted, max(offer.units, draft.units_within_cap(offer)))
   if account.lines == 0 and offer.quote.goods(units) < account.supplier.minimum_order { return 0 }
   units
-}
-
-// Takes as much of the part's surplus off this offer as its contract and a second source allow.
-fn trim(edit draft: Draft, at: Size, spares_breaks: Bool) {
-  offer = draft.offers[at]
-  need = draft.needs[offer.part]
-  if offer.units == 0 or need.shortage() >= 0 { return }
-
-  var kept = max(offer.promised, offer.units + need.shortage())
-  if offer.units >= need.source_units and need.sources <= need.sources_wanted {
-    kept = max(kept, need.source_units)
-  }
-
-  units = min(offer.units, offer.at_least(kept))
-  if spares_breaks and offer.quote.goods(units) > offer.goods { return }
-  draft.set(at, units)
 }
 
 fn Mover.repair(edit self, edit draft: Draft) {
@@ -272,7 +170,7 @@ fn Mover.choose_repair(edit self, draft: Draft, remedy: Remedy) -> (Size, Int)? 
   for s, account in draft.accounts {
     if account.is_over_cap() {
       at = try @find_offer(draft, s, offer => offer.units > 0)
-      return (at, units_within_cap(draft, draft.offers[at]))
+      return (at, draft.units_within_cap(draft.offers[at]))
     }
 
     if account.is_below_minimum() and remedy == :walk_away {
@@ -283,7 +181,7 @@ fn Mover.choose_repair(edit self, draft: Draft, remedy: Remedy) -> (Size, Int)? 
     if account.goods < goal {
       at = try @find_offer(draft, s, offer => offer.units < offer.most)
       offer = draft.offers[at]
-      units = units_to_add_goods(offer, goal - account.goods)
+      units = offer.units_to_add_goods(goal - account.goods)
       whole_need = offer.at_least(draft.needs[offer.part].units)
       stops_at_need = remedy != :buy_surplus and offer.units < whole_need
       return (at, if stops_at_need { min(units, whole_need) } else { units })

@@ -57,7 +57,7 @@ pub fn find(
   // cleared.
   claim never uses Draft.set except [
     Mover.split_again,
-    moves.trim,
+    Draft.trim,
     moves.buy_surplus,
     Draft.copy_part,
     Draft.clear_account,
@@ -86,7 +86,7 @@ pub fn adjust(
   // As in `find`, no other change to a draft escapes the count.
   claim never uses Draft.set except [
     Mover.split_again,
-    moves.trim,
+    Draft.trim,
     moves.buy_surplus,
     Draft.copy_part,
     Draft.clear_account,

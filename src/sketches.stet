@@ -5,8 +5,9 @@
 // about a step for each part, so even a large tender can try many panels.
 import ./awards { Gaps, Quantities, Rank }
 import ./drafts { Draft, Panel }
+import ./greedy { honor_contracts, split_cheaply }
 import ./minimums
-import ./moves { Mover, honor_contracts, split_cheaply, splits_tried }
+import ./moves { Mover, splits_tried }
 import ./splits { split_among }
 import ./tenders { Tender }
 
@@ -49,7 +50,7 @@ pub fn find(tender: Tender, steps: Size, seed: u64) -> Sketched {
   claim never uses Draft.set except [
     honor_contracts,
     split_cheaply,
-    moves.split_around,
+    greedy.split_around,
     moves.buy_surplus,
     Draft.clear_account,
     Draft.copy_all,
