@@ -8,6 +8,9 @@ pub type Charge = Money where 0 <= it <= 1_000_000_000_000
 pub type UnitMoney = Decimal(4)
 pub type Price = UnitMoney where 0 < it <= 1_000_000_000
 
+// A Price's `units` are hundredths of a cent, as a part's value is, and a Money's are cents.
+pub const price_units_per_cent = 100
+
 pub type Points = Decimal(2)
 pub type Percent = Points where 0 <= it <= 100
 

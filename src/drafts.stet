@@ -2,7 +2,7 @@
 // undoing a change takes the same short time however large the tender is.
 //
 // Nothing here is trusted: `awards.check` judges what the search ends up with.
-import ./amounts { Money, share_rounded_down }
+import ./amounts { Money, price_units_per_cent, share_rounded_down }
 import ./awards { Gaps, Quantities, Rank, smallest_line }
 import ./bids { Quote, Supplier }
 import ./coverage { promised_units, source_units, sources_wanted }
@@ -38,7 +38,7 @@ pub fn Offer.at_most(self, units: Int) -> Int {
 // The smallest order that would add about this much to the supplier's goods, or take it off.
 pub fn Offer.units_to_add_goods(self, goods: Money) -> Int {
   price = @quote.unit_price(@units)
-  @at_least(@units + (goods.units * 100).ceil_div(price.units))
+  @at_least(@units + (goods.units * price_units_per_cent).ceil_div(price.units))
 }
 
 // The totals for one part.

@@ -4,13 +4,25 @@
 // longer short. So the cheapest ways to add goods are taken first, and suppliers that compete for
 // the same parts end up with those that do each of them the most good.
 import random { Rng }
-import ./amounts { Price }
+import ./amounts { Price, price_units_per_cent }
 import ./awards { Gaps }
 import ./drafts { Account, Draft, Offer }
 import ./greedy { split_around }
 import ./moves { Mover, buy_surplus, splits_tried }
 
 const last_reward = 10.0  // At 1, even surplus pays for itself.
+
+// A move may widen a gap only in the last third of the steps. In the last twentieth it may do so
+// for any gain, since a supplier that's still short at the end spoils the whole sketch.
+const time_for_gaps = 1.0 / 3.0
+const time_for_any_gap = 0.05
+
+// Between those times, the gain that's asked for a unit falls tenfold for each thirtieth of the
+// steps. That's over eight powers of ten, since one unit can be a tiny part of a minimum order.
+const tenfold_falls = 30.0
+
+// Contracts come before cover and sources, so a unit that one is short counts as this many others.
+const owed_unit_weight = 1000.0
 
 // Orders from the members alone, and keeps the caps and the limits. It may leave a supplier short.
 pub fn reach(
@@ -23,7 +35,7 @@ pub fn reach(
   claim splits_tried() <= old mover.steps_left - mover.steps_left
 
   bound = draft.accounts.filter(account => account.lines > 0 and account.supplier.minimum_order > 0)
-  if bound.any(account => is_out_of_reach(draft, account)) { return }
+  if bound.any(account => cannot_reach_minimum(draft, account)) { return }
 
   steps = min(most_steps, steps_per_offer * bound.sum(account => account.offers.size))
   end = max(0, mover.steps_left - steps)
@@ -48,19 +60,24 @@ pub fn reach(
   }
 }
 
-// Some units may have to go unbought, as when the last of them would reach a price break. That
-// waits for the last third of the steps, and then the moves that gain the most for each unit come
-// first. The gain is a fraction of the whole minimum.
+// Says whether a move may be kept, given the gaps that it adds and its gain, which is a fraction of
+// the whole minimum. `time_left` falls from 1 to 0 as the steps are used.
+//
+// Some units may have to go unbought, as when the last of them would reach a price break. That's a
+// last resort, and the moves that gain the most for each unit should come first. So the gain that's
+// asked for a unit starts at the whole minimum, and falls until any will do.
 fn is_worth(added: Gaps, gain: F64, time_left: F64) -> Bool {
   if added <= Gaps {} { return true }
-  if time_left > 1.0 / 3.0 { return false }
+  if time_left > time_for_gaps { return false }
+  if time_left < time_for_any_gap { return true }
 
-  units = 1000.0 * F64(added.owed) + F64(max(0, added.uncovered) + max(0, added.missing_sources))
-  time_left < 0.05 or gain > units * F64(10.0).pow(30.0 * (time_left - 1.0 / 3.0))
+  units = owed_unit_weight * F64(added.owed)
+    + F64(max(0, added.uncovered) + max(0, added.missing_sources))
+  gain > units * F64(10.0).pow(tenfold_falls * (time_left - time_for_gaps))
 }
 
-// True if even its whole capacity, or its whole cap, falls short at list prices.
-fn is_out_of_reach(draft: Draft, account: Account) -> Bool {
+// True if even its whole capacity, or its whole cap, falls short of its minimum at list prices.
+fn cannot_reach_minimum(draft: Draft, account: Account) -> Bool {
   var goods = 0.0, best_rate = 0.0
   for at in account.offers {
     offer = draft.offers[at]
@@ -68,9 +85,11 @@ fn is_out_of_reach(draft: Draft, account: Account) -> Bool {
     best_rate = max(best_rate, per_value(draft, offer, offer.quote.price))
   }
 
-  rounding = 100.0 * F64(account.offers.size)
+  // These are all in a price's units. Rounding adds less than a cent to each line's goods.
+  cent = F64(price_units_per_cent)
+  rounding = cent * F64(account.offers.size)
   min(goods, best_rate * F64(account.max_value)) + rounding
-    < 100.0 * F64(account.supplier.minimum_order.units)
+    < cent * F64(account.supplier.minimum_order.units)
 }
 
 // Those that are short take turns.

@@ -4,6 +4,7 @@
 // which is a set of suppliers that the limit in all allows, gets a short search of its own. The
 // best panels get longer ones, and the winner gets what's left.
 import random { Rng }
+import ./amounts { price_units_per_cent }
 import ./awards { Award, Quantities }
 import ./coverage { promised_units }
 import ./drafts { Panel }
@@ -145,7 +146,7 @@ fn Contest.enter(edit self, tender: Tender, panel: Panel, start: Quantities, ste
 // What the award would cost if its uncovered units were bought at twice their value, in hundredths
 // of a cent.
 fn full_cost(award: Award, unit_values: [Int]) -> Int {
-  var cost = 100 * award.cost().units
+  var cost = price_units_per_cent * award.cost().units
   for p, part in award.coverage { cost += 2 * part.uncovered * unit_values[p] }
   cost
 }

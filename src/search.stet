@@ -4,7 +4,7 @@
 // of them reaches. Small moves seldom change that. So each round steers toward a new shape, and a
 // shortlist keeps the best award of several shapes, to give a rough one time to overtake the
 // leader.
-import ./amounts { Money }
+import ./amounts { Money, price_units_per_cent }
 import ./awards { Award, Quantities, Rank }
 import ./drafts { Account, Draft }
 import ./moves { Mover, borrow_split, splits_tried }
@@ -284,7 +284,8 @@ fn Search.anneal(edit self, steps: Int, heat: F64) {
 
     need = @draft.needs[@draft.offers[at].part]
     time_left = F64(@mover.steps_left - end) / F64(steps)
-    temperature = heat * time_left * time_left * F64(need.units * need.lowest_price) / 100.0
+    temperature =
+      heat * time_left * time_left * F64(need.units * need.lowest_price) / F64(price_units_per_cent)
     new_cost = @steered_cost()
     rise = new_cost - cost
     if @draft.gaps < gaps or rise <= 0.0 or rise < -temperature * @mover.rng.float().ln() {
@@ -325,7 +326,7 @@ fn Search.anneal_cover(edit self, steps: Int, heat: F64, rate: F64) {
 fn Search.cover_score(self, rate: F64) -> F64 {
   var used = 0.0
   for account in @draft.accounts {
-    used += F64(account.scarce_value()) + 0.2 * 100.0 * F64(account.bill.units)
+    used += F64(account.scarce_value()) + 0.2 * F64(price_units_per_cent) * F64(account.bill.units)
   }
 
   F64(@draft.gaps.uncovered) + rate * used

@@ -131,11 +131,11 @@ fn widest_panel(draft: Draft, size: Size) -> Panel? {
   if everyone.size > max_bidders_to_compare { return none }
 
   panels = List.filled_by(1 << everyone.size, bits => everyone.filter(s => (bits >> s) % 2 == 1))
-  panels.filter(panel => panel.size == size).min_by(panel => out_of_reach(draft, panel))
+  panels.filter(panel => panel.size == size).min_by(panel => units_beyond_capacity(draft, panel))
 }
 
 // How many units of the needs this panel's quotes can't stretch to.
-fn out_of_reach(draft: Draft, panel: Panel) -> Int {
+fn units_beyond_capacity(draft: Draft, panel: Panel) -> Int {
   draft.needs.sum(need => {
     offered = need.offers.sum(at => if panel.has(draft.offers[at].supplier) {
       draft.offers[at].most
