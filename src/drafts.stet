@@ -224,13 +224,13 @@ pub fn Draft.has_room_for(self, at: Size) -> Bool {
   @spare_accounts > 0 or @accounts[@offers[at].supplier].lines > 0
 }
 
-// An offer's own limits always hold, but the totals can be out of bounds for a while.
+// An offer always stays within its own bounds, but the totals can be out of theirs for a while.
 pub fn Draft.is_lawful(self) -> Bool {
-  @keeps_limits() and not @accounts.any(account => account.is_below_minimum())
+  @keeps_caps_and_limits() and not @accounts.any(account => account.is_below_minimum())
 }
 
 // True if it's lawful, apart from any minimum orders.
-pub fn Draft.keeps_limits(self) -> Bool {
+pub fn Draft.keeps_caps_and_limits(self) -> Bool {
   @spare_accounts >= 0
     and @excess_lines == 0
     and not @accounts.any(account => account.is_over_cap())
@@ -273,7 +273,7 @@ pub fn Draft.quantities(self) -> Quantities {
   units
 }
 
-// Orders what these quantities do of one part, as nearly as this draft's limits allow.
+// Orders what these quantities do of one part, as nearly as each offer's bounds allow.
 pub fn Draft.copy_part(edit self, part: Size, units: Quantities) {
   for k in 0..@needs[part].offers.size {
     at = @needs[part].offers[k]

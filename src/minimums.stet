@@ -48,7 +48,7 @@ pub fn reach(
     gain = cost - net_cost(draft, rewards)
     time_left = F64(mover.steps_left - end) / F64(steps)
     stake = rewards[s] * F64(draft.accounts[s].supplier.minimum_order.units)
-    if draft.keeps_limits()
+    if draft.keeps_caps_and_limits()
         and gain > 0.0
         and is_worth(draft.gaps.less(gaps), gain / stake, time_left) {
       draft.keep()

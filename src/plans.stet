@@ -3,9 +3,9 @@ import ./amounts { Money }
 import ./awards {
   Award, Gaps, Quantities, is_lawful, may_award, serves_every_part, states_every_gap, total_bill,
 }
+import ./contests
 import ./coverage { serves_as_well }
 import ./moves { splits_tried }
-import ./panels
 import ./search { Found }
 import ./sketches { Sketched }
 import ./splits { all_from, is_all_from, is_split_by_caps, split_by_caps }
@@ -75,7 +75,7 @@ fn Budget.search(
   claim splits_tried() <= old @left - @left <= steps
 
   found = if @tries_panels and not is_plain {
-    panels.find(tender, starts, steps, @seed)
+    contests.find(tender, starts, steps, @seed)
   } else {
     search.find(tender, starts, steps, @seed)
   }
@@ -91,7 +91,7 @@ fn Budget.search_first(edit self, tender: Tender, sketched: Sketched, steps: Siz
   claim splits_tried() <= old @left - @left <= steps
 
   if not @tries_panels { return @search(tender, sketched.starts, steps) }
-  found = panels.find(tender, [], steps, @seed, sketched.starts)
+  found = contests.find(tender, [], steps, @seed, sketched.starts)
   @left -= found.steps_used
   @seed +%= 1
   found

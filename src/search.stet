@@ -23,7 +23,7 @@ const max_descents = 64  // Each one loads the whole award, which takes time but
 // For each supplier, the highest threshold that its goods reach, or none if it gets nothing.
 type Shape = List<Money?>
 
-data Entry { shape: Shape, rank: Rank, units: Quantities }
+data Candidate { shape: Shape, rank: Rank, units: Quantities }
 
 // What a round wants of one supplier.
 type Aim = none_in_particular | avoid | reach(goods: Money, fraction_paid: F64)
@@ -34,9 +34,9 @@ type Search {
   budget: Size,
   panel: List<Size>?,  // If there is one, it orders from these suppliers alone.
   aims: List<Aim>,
-  focus: List<Size>,            // The offers that a move may start from.
-  pull: F64 = 0.0,              // What each cent that's short of an aim is counted as.
-  shortlist: List<Entry> = [],  // The best comes first.
+  focus: List<Size>,                // The offers that a move may start from.
+  pull: F64 = 0.0,                  // What each cent that's short of an aim is counted as.
+  shortlist: List<Candidate> = [],  // The best comes first.
 }
 
 // Returns the best award that it finds, which is no worse than any lawful one in `starts`. Those
@@ -172,7 +172,7 @@ fn Search.run_round(edit self) {
   claim @mover.steps_left < old @mover.steps_left or @mover.steps_left == 0
 
   contenders = min(2 + @mover.steps_left / (1 + @budget / 8), @shortlist.size)
-  parent = @choose_entry(contenders)
+  parent = @choose_candidate(contenders)
   @draft.copy_all(@shortlist[parent].units)
 
   // A few suppliers' caps often can't stretch to every need. Later rounds are left for the cost.
@@ -196,7 +196,9 @@ fn Search.run_round(edit self) {
 }
 
 // Returns a position among the shortlist's first few, and more often an early one.
-fn Search.choose_entry(edit self, few: Int) -> Int { @mover.rng.between(0, @mover.rng.below(few)) }
+fn Search.choose_candidate(edit self, few: Int) -> Int {
+  @mover.rng.between(0, @mover.rng.below(few))
+}
 
 // Gives up to three suppliers a new aim. The rest are either held where they are, or left free.
 fn Search.choose_aims(edit self) {
@@ -341,19 +343,19 @@ fn Search.add_to_shortlist(edit self) {
   claim splits_tried() <= old @mover.steps_left - @mover.steps_left
 
   shape = @shape()
-  if @shortlist.find_where(entry => entry.shape == shape) is some(rival) {
+  if @shortlist.find_where(candidate => candidate.shape == shape) is some(rival) {
     @merge(@shortlist.remove(rival).units)
   }
 
   if not @shortlist.is_empty() {
-    lender = @choose_entry(@shortlist.size)
+    lender = @choose_candidate(@shortlist.size)
     @borrow_splits(@shortlist[lender].units)
   }
 
-  @shortlist.push(Entry { shape: @shape(), rank: @draft.rank(), units: @draft.quantities() })
-  @shortlist.sort_by(entry => entry.rank)
+  @shortlist.push(Candidate { shape: @shape(), rank: @draft.rank(), units: @draft.quantities() })
+  @shortlist.sort_by(candidate => candidate.rank)
   var shapes = Set<Shape>()
-  @shortlist.retain(entry => shapes.add(entry.shape))
+  @shortlist.retain(candidate => shapes.add(candidate.shape))
   @shortlist.truncate(shortlist_size)
 }
 

@@ -1,8 +1,11 @@
-// Finds a rough award quickly, by choosing among sets of suppliers.
+// Finds a rough award quickly, to give a search somewhere to start. Every tender is sketched first.
 //
 // The search's moves change a part or two, so they seldom close an account that has hundreds of
 // lines. A sketch takes a panel as given, and buys each part from its cheapest members. That takes
 // about a step for each part, so even a large tender can try many panels.
+//
+// But a sketch doesn't aim for discounts, so it may misjudge a panel. If the tender has limits, a
+// contest (contests.stet) runs as well, and judges fewer panels by a real search of each.
 import ./awards { Gaps, Quantities, Rank }
 import ./drafts { Draft, Panel }
 import ./greedy { honor_contracts, split_cheaply }
@@ -27,7 +30,7 @@ pub data Sketched {
 const max_panels = 4096            // Listing panels takes time and memory, but no steps.
 const max_bidders_to_compare = 10  // They make at most 252 panels of one size.
 
-data Entry { panel: Panel, rank: Rank }
+data Sketch { panel: Panel, rank: Rank }
 
 // How a sketch turned out. It lists only the parts that have a gap.
 data Outcome { rank: Rank, gaps: Map<Size, Gaps> }
@@ -40,7 +43,7 @@ type Survey {
   leader: Outcome,
   best: Quantities? = none,  // The leader's quantities.
   outcomes: List<Outcome> = [],
-  entries: List<Entry>,  // The sketches whose panels may still have untried neighbors.
+  frontier: List<Sketch>,  // The sketches whose panels may still have untried neighbors.
   tried: Set<Panel> = Set(),
 }
 
@@ -62,18 +65,18 @@ pub fn find(tender: Tender, steps: Size, seed: u64) -> Sketched {
     limit: min(tender.limits.max_suppliers else Int.max_value(), tender.suppliers.size),
     steps_for_minimums: steps - steps / 4,
     leader: outcome_of(draft),
-    entries: [Entry { panel: [], rank: draft.rank() }],
+    frontier: [Sketch { panel: [], rank: draft.rank() }],
     draft,
   }
 
   if survey.has_room() and widest_panel(survey.draft, survey.limit) is some(panel) {
-    _ = survey.enter(panel)
+    _ = survey.try_panel(panel)
   }
 
   for _ in 0..2 * max_panels {
     if not survey.has_room() { break }
-    at = survey.entries.find_min_by(entry => entry.rank) else break
-    survey.try_neighbors(survey.entries.swap_remove(at))
+    at = survey.frontier.find_min_by(sketch => sketch.rank) else break
+    survey.try_neighbors(survey.frontier.swap_remove(at))
   }
 
   Sketched {
@@ -152,13 +155,13 @@ fn Survey.has_room(self) -> Bool {
 }
 
 // Stops at the first neighbor that's better, and leaves the rest for later.
-fn Survey.try_neighbors(edit self, take entry: Entry) {
+fn Survey.try_neighbors(edit self, take sketch: Sketch) {
   claim splits_tried() <= old @mover.steps_left - @mover.steps_left
 
-  for panel in @neighbors(entry.panel) {
+  for panel in @neighbors(sketch.panel) {
     if not @has_room() { return }
-    if @enter(panel) is some(rank) and rank < entry.rank {
-      @entries.push(entry)
+    if @try_panel(panel) is some(rank) and rank < sketch.rank {
+      @frontier.push(sketch)
       return
     }
   }
@@ -177,7 +180,7 @@ fn Survey.neighbors(edit self, panel: Panel) -> List<Panel> {
 }
 
 // Sketches a panel and returns its rank, unless it has been tried or gives no lawful award.
-fn Survey.enter(edit self, panel: Panel) -> Rank? {
+fn Survey.try_panel(edit self, panel: Panel) -> Rank? {
   claim splits_tried() <= old @mover.steps_left - @mover.steps_left
 
   if not @tried.add(panel) { return none }
@@ -191,7 +194,7 @@ fn Survey.enter(edit self, panel: Panel) -> Rank? {
   }
 
   @outcomes.push(outcome)
-  @entries.push(Entry { panel: used, rank })
+  @frontier.push(Sketch { panel: used, rank })
   rank
 }
 

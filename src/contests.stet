@@ -1,8 +1,12 @@
-// Chooses which suppliers to use, for a tender that has limits.
+// Searches a tender that has limits, by holding a contest among panels.
 //
-// The search's small moves seldom close a large account, or trade it for another. So each panel,
-// which is a set of suppliers that the limit in all allows, gets a short search of its own. The
-// best panels get longer ones, and the winner gets what's left.
+// The search's small moves seldom close a large account, or trade it for another. So each panel
+// that's entered gets a short search of its own. The best panels get longer ones, and the winner
+// gets what's left.
+//
+// This comes after the sketches (sketches.stet), and doesn't replace them. They compare many panels
+// roughly, for any tender. A contest compares fewer with more care, and the best sketch is one of
+// its entries.
 import random { Rng }
 import ./amounts { price_units_per_cent }
 import ./awards { Award, Quantities }
