@@ -11,8 +11,8 @@ import random { Rng }
 import ./amounts { price_units_per_cent }
 import ./awards { Award, Quantities }
 import ./coverage { promised_units }
-import ./drafts { Panel }
 import ./moves { splits_tried }
+import ./panels { Change, Panel }
 import ./search { Found }
 import ./splits { split_among }
 import ./tenders { Tender }
@@ -28,7 +28,7 @@ const other_entries = 12
 data Entry { panel: Panel, award: Award }
 
 type Contest {
-  limit: Size,
+  max_size: Size,
   unit_values: List<Int>,
   steps_left: Size,
   rng: Rng,
@@ -55,9 +55,9 @@ pub fn find(
     return search.find(tender, starts, steps, seed)
   }
 
-  limit = min(tender.limits.max_suppliers else Int.max_value(), tender.suppliers.size)
+  max_size = panels.max_size(tender)
   unit_values = tender.parts.map(part => tender.unit_value(part))
-  var contest = Contest { limit, unit_values, steps_left: steps, rng: random.new(seed) }
+  var contest = Contest { max_size, unit_values, steps_left: steps, rng: random.new(seed) }
   first = if starts.is_empty() {
     contest.search(tender.without([:limit_in_all]), none, [], steps / 32)
   } else {
@@ -65,13 +65,13 @@ pub fn find(
   }
 
   // Up to half of the budget goes on new panels, which is enough to try each change three times.
-  size = min(limit, max(1, suppliers_of(first).size))
+  size = min(max_size, max(1, suppliers_of(first).size()))
   changes = (size + 1) * (tender.suppliers.size - size + 1)
   least_steps = max(1, least_steps_per_quote * size * tender.parts.size)
   heat = max(least_steps, steps / (6 * changes))
   contest.enter(
     tender,
-    main_suppliers(tender, first, limit),
+    main_suppliers(tender, first, max_size),
     first.quantities(),
     min(heat, steps / 4),
   )
@@ -79,7 +79,7 @@ pub fn find(
   // A sketch is just one more entry. Under tight caps, those that came from it would share its
   // flaws.
   for sketch in sketches {
-    panel = main_suppliers(tender, contest.search(tender, none, [sketch], 0), limit)
+    panel = main_suppliers(tender, contest.search(tender, none, [sketch], 0), max_size)
     contest.enter(tender, panel, sketch, min(heat, contest.steps_left / 4))
   }
 
@@ -106,16 +106,16 @@ pub fn find(
 }
 
 fn suppliers_of(award: Award) -> Panel {
-  List.filled_by(award.orders.size, s => Size(s)).filter(s => award.orders[s].is_placed())
+  Panel.of(award.orders.size, s => award.orders[s].is_placed())
 }
 
 // The suppliers that matter most to this award: by their contracts, and then by their orders.
 fn main_suppliers(tender: Tender, award: Award, size: Size) -> Panel {
   promised =
     tender.suppliers.map(supplier => tender.parts.sum(part => promised_units(supplier, part)))
-  var panel = List.filled_by(award.orders.size, s => Size(s))
-  panel.sort_by(s => (not award.orders[s].is_placed(), -promised[s], -award.orders[s].goods))
-  panel[..size].sorted()
+  var ranked = List.filled_by(award.orders.size, s => Size(s))
+  ranked.sort_by(s => (not award.orders[s].is_placed(), -promised[s], -award.orders[s].goods))
+  Panel.of(ranked.size, s => ranked[..size].has(s))
 }
 
 fn Contest.search(
@@ -159,19 +159,21 @@ fn full_cost(award: Award, unit_values: [Int]) -> Int {
 // that panel, with the entry's award to start from.
 fn Contest.next_panel(edit self, supplier_count: Size) -> (Panel, Quantities)? {
   for entry in @entries {
-    members = suppliers_of(entry.award)
+    used = suppliers_of(entry.award)
+    members = used.members()
     changes = (members.size + 1) * (supplier_count + 1)
     start = @rng.below(changes)
     for k in 0..changes {
       // Either of these may be one past the end, which means nobody.
       change = (start + k) % changes
-      (leaver, newcomer) = (change / (supplier_count + 1), change % (supplier_count + 1))
-      if members.has(newcomer) { continue }
-      var panel = members.filter(s => s != members.get(leaver))
-      if newcomer < supplier_count { panel = (panel + [newcomer]).sorted() }
-      if 0 < panel.size <= @limit and not @tried.has(panel) {
-        return (panel, entry.award.quantities())
-      }
+      (member, s) = (change / (supplier_count + 1), change % (supplier_count + 1))
+      if s < supplier_count and used.has(s) { continue }
+      size = members.size - Int(member < members.size) + Int(s < supplier_count)
+      if not 0 < size <= @max_size { continue }
+
+      newcomer: Size? = if s < supplier_count { s } else { none }
+      panel = used.after(Change { leaver: members.get(member), newcomer })
+      if not @tried.has(panel) { return (panel, entry.award.quantities()) }
     }
   }
 

@@ -6,11 +6,9 @@ import ./amounts { Money, price_units_per_cent, share_rounded_down }
 import ./awards { Gaps, Quantities, Rank, smallest_line }
 import ./bids { Quote, Supplier }
 import ./coverage { promised_units, source_units, sources_wanted }
+import ./panels { Panel }
 import ./tenders { Tender }
 import ./values
-
-// The positions of some suppliers, in order.
-pub type Panel = List<Size>
 
 // A quote that can be used, with how much of it the draft orders.
 pub data Offer {
@@ -133,7 +131,7 @@ pub fn Draft.new(tender: Tender, panel: Panel? = none) -> Draft {
       if part.share_cap is some(cap) { most = min(most, share_rounded_down(part.need, cap)) }
       most -= most % quote.pack_size
       least = max(smallest, Int(quote.minimum_units)).round_up(quote.pack_size)
-      if least > most or (panel is some(members) and not members.has(s)) { continue }
+      if least > most or (panel is some(chosen) and not chosen.has(s)) { continue }
 
       need.offers.push(offers.size)
       accounts[s].offers.push(offers.size)

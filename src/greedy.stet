@@ -1,20 +1,21 @@
-// Splits one part among a set of suppliers, by taking the cheapest units first. The sketches are
-// made of these splits, which use no random numbers.
+// Splits one part among the members of a panel, by taking the cheapest units first. The sketches
+// are made of these splits, which use no random numbers.
 import ./drafts { Draft, Offer }
+import ./panels { Panel }
 
-// Orders what's promised of a part to these suppliers, as far as the caps and its limit allow.
-pub fn honor_contracts(edit draft: Draft, part: Size, is_member: [Bool]) {
+// Orders what's promised of a part to the members, as far as the caps and its limit allow.
+pub fn honor_contracts(edit draft: Draft, part: Size, panel: Panel) {
   for at in draft.needs[part].offers.sorted_by(at => -draft.offers[at].promised) {
     offer = draft.offers[at]
-    if is_member[offer.supplier] { draft.set(at, lawful_rise(draft, offer, offer.promised)) }
+    if panel.has(offer.supplier) { draft.set(at, lawful_rise(draft, offer, offer.promised)) }
   }
 }
 
-// Adds to a part's orders from these suppliers, the cheapest first, until it's covered and has its
+// Adds to a part's orders from the members, the cheapest first, until it's covered and has its
 // sources. It keeps the caps and the part's limit, and ignores minimum orders and discounts.
-pub fn split_cheaply(edit draft: Draft, part: Size, is_member: [Bool], except: Size? = none) {
+pub fn split_cheaply(edit draft: Draft, part: Size, panel: Panel, except: Size? = none) {
   members =
-    draft.needs[part].offers.filter(at => is_member[draft.offers[at].supplier] and at != except)
+    draft.needs[part].offers.filter(at => panel.has(draft.offers[at].supplier) and at != except)
   for _ in 0..members.size {
     need = draft.needs[part]
     if need.shortage() <= 0 { break }
@@ -38,8 +39,8 @@ pub fn split_cheaply(edit draft: Draft, part: Size, is_member: [Bool], except: S
   for at in members { draft.trim(at, spares_breaks: true) }
 }
 
-// Sets one offer, and has the cheapest of these suppliers make up the difference. That's one split.
-pub fn split_around(edit draft: Draft, at: Size, units: Int, is_member: [Bool]) {
+// Sets one offer, and has the cheapest of the members make up the difference. That's one split.
+pub fn split_around(edit draft: Draft, at: Size, units: Int, panel: Panel) {
   draft.set(at, units)
   part = draft.offers[at].part
   for k in 0..draft.needs[part].offers.size {
@@ -48,7 +49,7 @@ pub fn split_around(edit draft: Draft, at: Size, units: Int, is_member: [Bool]) 
     if is_in_the_way and other != at and draft.offers[other].promised == 0 { draft.set(other, 0) }
   }
 
-  split_cheaply(edit draft, part, is_member, at)
+  split_cheaply(edit draft, part, panel, at)
 }
 
 // `goals` gives the units that would do for an offer, and the most that are of any use. Returns the

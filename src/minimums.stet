@@ -9,6 +9,7 @@ import ./awards { Gaps }
 import ./drafts { Account, Draft, Offer }
 import ./greedy { split_around }
 import ./moves { Mover, buy_surplus, splits_tried }
+import ./panels { Panel }
 
 const last_reward = 10.0  // At 1, even surplus pays for itself.
 
@@ -24,11 +25,11 @@ const tenfold_falls = 30.0
 // Contracts come before cover and sources, so a unit that one is short counts as this many others.
 const owed_unit_weight = 1000.0
 
-// Orders from the members alone, and keeps the caps and the limits. It may leave a supplier short.
+// Orders from the panel alone, and keeps the caps and the limits. It may leave a supplier short.
 pub fn reach(
   edit draft: Draft,
   edit mover: Mover,
-  is_member: [Bool],
+  panel: Panel,
   steps_per_offer: Size,
   most_steps: Size,
 ) {
@@ -43,7 +44,7 @@ pub fn reach(
   while mover.steps_left > end {
     s = next_short(draft, s) else return
     (steps_before, gaps, cost) = (mover.steps_left, draft.gaps, net_cost(draft, rewards))
-    take_turn(edit draft, edit mover, s, is_member)
+    take_turn(edit draft, edit mover, s, panel)
 
     gain = cost - net_cost(draft, rewards)
     time_left = F64(mover.steps_left - end) / F64(steps)
@@ -113,23 +114,23 @@ fn net_cost(draft: Draft, rewards: [F64]) -> F64 {
 
 // Adds to supplier s's goods. If that leaves a capped supplier short, it gets to use the room that
 // it has gained, since otherwise two such suppliers could never trade parts.
-fn take_turn(edit draft: Draft, edit mover: Mover, s: Size, is_member: [Bool]) {
+fn take_turn(edit draft: Draft, edit mover: Mover, s: Size, panel: Panel) {
   claim splits_tried() <= old mover.steps_left - mover.steps_left
   claim mover.steps_left < old mover.steps_left or mover.steps_left == 0
 
   values = draft.accounts.map(account => account.value)
-  add_goods(edit draft, edit mover, s, is_member)
+  add_goods(edit draft, edit mover, s, panel)
   for other, value in values {
     account = draft.accounts[other]
     has_gained_room = account.supplier.share_cap is not none and account.value < value
     if other != s and has_gained_room and account.is_below_minimum() {
-      add_goods(edit draft, edit mover, other, is_member)
+      add_goods(edit draft, edit mover, other, panel)
     }
   }
 }
 
 // Changes one of supplier s's lines, and cuts a few others if its cap has no room for that.
-fn add_goods(edit draft: Draft, edit mover: Mover, s: Size, is_member: [Bool]) {
+fn add_goods(edit draft: Draft, edit mover: Mover, s: Size, panel: Panel) {
   claim splits_tried() <= old mover.steps_left - mover.steps_left
   claim mover.steps_left < old mover.steps_left or mover.steps_left == 0
 
@@ -139,7 +140,7 @@ fn add_goods(edit draft: Draft, edit mover: Mover, s: Size, is_member: [Bool]) {
   if mover.one_in(4) {
     buy_surplus(edit draft, at, units)
   } else {
-    split_around(edit draft, at, units, is_member)
+    split_around(edit draft, at, units, panel)
   }
 
   for _ in 0..8 {
@@ -147,7 +148,7 @@ fn add_goods(edit draft: Draft, edit mover: Mover, s: Size, is_member: [Bool]) {
     cut = line_to_cut(draft, edit mover.rng, s) else return
     if not mover.take_step() { return }
     kept = if mover.one_in(4) { 0 } else { draft.units_within_cap(draft.offers[cut]) }
-    split_around(edit draft, cut, kept, is_member)
+    split_around(edit draft, cut, kept, panel)
   }
 }
 

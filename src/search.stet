@@ -8,6 +8,7 @@ import ./amounts { Money, price_units_per_cent }
 import ./awards { Award, Quantities, Rank }
 import ./drafts { Account, Draft }
 import ./moves { Mover, borrow_split, splits_tried }
+import ./panels { Panel }
 import ./tenders { Policy, Tender }
 
 pub data Found {
@@ -32,7 +33,7 @@ type Search {
   draft: Draft,  // It's lawful between moves.
   mover: Mover,
   budget: Size,
-  panel: List<Size>?,  // If there is one, it orders from these suppliers alone.
+  panel: Panel?,  // If there is one, it orders from these suppliers alone.
   aims: List<Aim>,
   focus: List<Size>,                // The offers that a move may start from.
   pull: F64 = 0.0,                  // What each cent that's short of an aim is counted as.
@@ -47,7 +48,7 @@ pub fn find(
   starts: [Quantities],
   steps: Size,
   seed: u64,
-  panel: List<Size>? = none,
+  panel: Panel? = none,
 ) -> Found {
   claim awards.is_lawful(tender, result.award) and awards.states_every_gap(tender, result.award)
   claim splits_tried() <= result.steps_used <= steps
@@ -100,7 +101,7 @@ pub fn adjust(
   search.finish(tender, units)
 }
 
-fn Search.new(tender: Tender, steps: Size, seed: u64, panel: List<Size>? = none) -> Search {
+fn Search.new(tender: Tender, steps: Size, seed: u64, panel: Panel? = none) -> Search {
   draft = Draft.new(tender, panel)
   Search {
     focus: List.filled_by(draft.offers.size, at => at),
@@ -216,8 +217,8 @@ fn Search.choose_aims(edit self) {
   }
 
   // A panel's search may have few rounds, so half of them choose all of its discounts anew.
-  if @panel is some(members) and @mover.one_in(2) {
-    for s in members {
+  if @panel is some(panel) and @mover.one_in(2) {
+    for s in panel.members() {
       account = @draft.accounts[s]
       if account.lines == 0 { continue }
       tiers = account.supplier.discounts
@@ -228,7 +229,8 @@ fn Search.choose_aims(edit self) {
   }
 
   for _ in 0..@mover.rng.below(4) {
-    s = if @panel is some(members) {
+    s = if @panel is some(panel) {
+      members = panel.members()
       members[@mover.rng.below(members.size)]
     } else {
       @mover.rng.below(@aims.size)

@@ -7,10 +7,11 @@
 // But a sketch doesn't aim for discounts, so it may misjudge a panel. If the tender has limits, a
 // contest (contests.stet) runs as well, and judges fewer panels by a real search of each.
 import ./awards { Gaps, Quantities, Rank }
-import ./drafts { Draft, Panel }
+import ./drafts { Draft }
 import ./greedy { honor_contracts, split_cheaply }
 import ./minimums
 import ./moves { Mover, splits_tried }
+import ./panels { Change, Panel }
 import ./splits { split_among }
 import ./tenders { Tender }
 
@@ -38,7 +39,7 @@ data Outcome { rank: Rank, gaps: Map<Size, Gaps> }
 type Survey {
   draft: Draft,
   mover: Mover,
-  limit: Size,
+  max_size: Size,
   steps_for_minimums: Size,
   leader: Outcome,
   best: Quantities? = none,  // The leader's quantities.
@@ -62,14 +63,14 @@ pub fn find(tender: Tender, steps: Size, seed: u64) -> Sketched {
   draft = Draft.new(tender)
   var survey = Survey {
     mover: Mover.new(seed, steps),
-    limit: min(tender.limits.max_suppliers else Int.max_value(), tender.suppliers.size),
+    max_size: panels.max_size(tender),
     steps_for_minimums: steps - steps / 4,
     leader: outcome_of(draft),
-    frontier: [Sketch { panel: [], rank: draft.rank() }],
+    frontier: [Sketch { panel: Panel.of(tender.suppliers.size, _ => false), rank: draft.rank() }],
     draft,
   }
 
-  if survey.has_room() and widest_panel(survey.draft, survey.limit) is some(panel) {
+  if survey.has_room() and widest_panel(survey.draft, survey.max_size) is some(panel) {
     _ = survey.try_panel(panel)
   }
 
@@ -90,9 +91,9 @@ pub fn find(tender: Tender, steps: Size, seed: u64) -> Sketched {
 }
 
 // A sketch seldom covers the last units within caps that add up to 100%.
-fn best_split(tender: Tender, edit draft: Draft, panels: Set<Panel>) -> Quantities? {
+fn best_split(tender: Tender, edit draft: Draft, tried: Set<Panel>) -> Quantities? {
   var best: (Rank, Quantities)? = none
-  for panel in panels {
+  for panel in tried {
     draft.copy_all(split_among(tender, panel) else continue)
     draft.keep()
     if draft.is_lawful() and (best is not some((rank, _)) or draft.rank() < rank) {
@@ -129,12 +130,14 @@ fn deciding_part(outcome: Outcome, leader: Outcome) -> Size? {
 // The panel of this size whose quotes could cover the most. It may be many swaps away from any
 // other that comes close, so they're all compared. It's none if there are too many.
 fn widest_panel(draft: Draft, size: Size) -> Panel? {
-  everyone = List.filled_by(draft.accounts.size, s => Size(s))
-  if size == everyone.size { return everyone }
-  if everyone.size > max_bidders_to_compare { return none }
+  bidders = draft.accounts.size
+  if size == bidders { return Panel.of(bidders, _ => true) }
+  if bidders > max_bidders_to_compare { return none }
 
-  panels = List.filled_by(1 << everyone.size, bits => everyone.filter(s => (bits >> s) % 2 == 1))
-  panels.filter(panel => panel.size == size).min_by(panel => units_beyond_capacity(draft, panel))
+  List
+    .filled_by(1 << bidders, bits => Panel.of(bidders, s => (bits >> s) % 2 == 1))
+    .filter(panel => panel.size() == size)
+    .min_by(panel => units_beyond_capacity(draft, panel))
 }
 
 // How many units of the needs this panel's quotes can't stretch to.
@@ -158,25 +161,25 @@ fn Survey.has_room(self) -> Bool {
 fn Survey.try_neighbors(edit self, take sketch: Sketch) {
   claim splits_tried() <= old @mover.steps_left - @mover.steps_left
 
-  for panel in @neighbors(sketch.panel) {
+  for change in @changes_to(sketch.panel) {
     if not @has_room() { return }
-    if @try_panel(panel) is some(rank) and rank < sketch.rank {
+    if @try_panel(sketch.panel.after(change)) is some(rank) and rank < sketch.rank {
       @frontier.push(sketch)
       return
     }
   }
 }
 
-// The panels that drop one supplier, then those that add one, and then those that swap one.
-fn Survey.neighbors(edit self, panel: Panel) -> List<Panel> {
+// The changes that drop one supplier, then those that add one, and then those that swap one.
+fn Survey.changes_to(edit self, panel: Panel) -> List<Change> {
   claim @mover.steps_left == old @mover.steps_left
 
-  var smaller = panel.map(leaver => panel.filter(s => s != leaver))
-  var others = List.filled_by(@draft.accounts.size, s => Size(s)).filter(s => not panel.has(s))
-  @mover.rng.shuffle(edit smaller)
-  @mover.rng.shuffle(edit others)
-  bases = if panel.size < @limit { [copy panel] + smaller } else { copy smaller }
-  smaller + bases.flat_map(base => others.map(newcomer => (base + [newcomer]).sorted()))
+  var leavers = panel.members(), newcomers = panel.outsiders()
+  @mover.rng.shuffle(edit leavers)
+  @mover.rng.shuffle(edit newcomers)
+  var changes = leavers.map(leaver => Change { leaver })
+  if leavers.size < @max_size { changes += newcomers.map(newcomer => Change { newcomer }) }
+  changes + leavers.flat_map(leaver => newcomers.map(newcomer => Change { leaver, newcomer }))
 }
 
 // Sketches a panel and returns its rank, unless it has been tried or gives no lawful award.
@@ -185,7 +188,7 @@ fn Survey.try_panel(edit self, panel: Panel) -> Rank? {
 
   if not @tried.add(panel) { return none }
   @sketch(panel)
-  used = panel.filter(s => @draft.accounts[s].lines > 0)
+  used = Panel.of(@draft.accounts.size, s => @draft.accounts[s].lines > 0)
   outcome = outcome_of(@draft)
   rank = outcome.rank
   if rank < @leader.rank {
@@ -203,16 +206,15 @@ fn Survey.sketch(edit self, panel: Panel) {
   claim splits_tried() <= old @mover.steps_left - @mover.steps_left
 
   for s in 0..@draft.accounts.size { @draft.clear_account(s) }
-  is_member = List.filled_by(@draft.accounts.size, s => panel.has(s))
   var parts = List.filled_by(@draft.needs.size, p => Size(p))
   for part in parts {
     if not @draft.needs[part].offers.any(at => @draft.offers[at].promised > 0) { continue }
-    if @mover.take_step() { honor_contracts(edit @draft, part, is_member) }
+    if @mover.take_step() { honor_contracts(edit @draft, part, panel) }
   }
 
-  parts.sort_by_int(part => choice(@draft, part, is_member))
+  parts.sort_by_int(part => choice(@draft, part, panel))
   for part in parts {
-    if @mover.take_step() { split_cheaply(edit @draft, part, is_member) }
+    if @mover.take_step() { split_cheaply(edit @draft, part, panel) }
   }
 
   @draft.keep()
@@ -223,18 +225,18 @@ fn Survey.sketch(edit self, panel: Panel) {
   if @draft.rank() < @leader.rank {
     steps_before = @mover.steps_left
     steps_per_offer = if @draft.gaps < @leader.rank.gaps { 1000 } else { 100 }
-    minimums.reach(edit @draft, edit @mover, is_member, steps_per_offer, @steps_for_minimums / 2)
+    minimums.reach(edit @draft, edit @mover, panel, steps_per_offer, @steps_for_minimums / 2)
     @steps_for_minimums = max(0, @steps_for_minimums - (steps_before - @mover.steps_left))
   }
 }
 
-// How many times over these suppliers could cover a part, in hundredths.
-fn choice(draft: Draft, part: Size, is_member: [Bool]) -> Int {
+// How many times over this panel could cover a part, in hundredths.
+fn choice(draft: Draft, part: Size, panel: Panel) -> Int {
   need = draft.needs[part]
   largest_line = need.units - if need.sources_wanted > 0 { need.source_units } else { 0 }
   offered = need.offers.sum(at => {
     offer = draft.offers[at]
-    if is_member[offer.supplier] { min(offer.most, largest_line) } else { 0 }
+    if panel.has(offer.supplier) { min(offer.most, largest_line) } else { 0 }
   })
 
   100 * offered / max(1, need.units)

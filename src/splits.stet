@@ -2,6 +2,7 @@
 import ./amounts { whole }
 import ./awards { Quantities }
 import ./bids { Supplier }
+import ./panels { Panel }
 import ./tenders { Part, Tender }
 
 // Says that the caps add up to 100%, and that each supplier gets exactly its cap's share of every
@@ -26,7 +27,7 @@ pub fn split_by_caps(tender: Tender) -> Quantities? {
 }
 
 // The same, as if only these suppliers had bid.
-pub fn split_among(tender: Tender, panel: [Size]) -> Quantities? {
+pub fn split_among(tender: Tender, panel: Panel) -> Quantities? {
   split_by(tender, List.filled_by(tender.suppliers.size, s => {
     if panel.has(s) { tender.suppliers[s].share_cap?.units else 0 } else { 0 }
   }))
