@@ -13,7 +13,7 @@ import ./awards { Award, Quantities }
 import ./coverage { promised_units }
 import ./moves { splits_tried }
 import ./panels { Change, Panel }
-import ./search { Found }
+import ./search { Found, Start }
 import ./splits { split_among }
 import ./tenders { Tender }
 
@@ -36,32 +36,23 @@ type Contest {
   tried: Set<Panel> = Set(),
 }
 
-// Returns the best award that it finds, which is no worse than any lawful one in `starts`. Nor is
-// it worse than a lawful sketch, which is for a search that has no starts.
-pub fn find(
-  tender: Tender,
-  starts: [Quantities],
-  steps: Size,
-  seed: u64,
-  sketches: [Quantities] = [],
-) -> Found {
-  require starts.is_empty() or sketches.is_empty()
+// Returns the best award that it finds, which is no worse than any lawful one that it starts with.
+pub fn find(tender: Tender, start: Start, steps: Size, seed: u64) -> Found {
   claim awards.is_lawful(tender, result.award) and awards.states_every_gap(tender, result.award)
   claim splits_tried() <= result.steps_used <= steps
   claim terminates
 
   // Setting up a contest takes time, which a policy's short search would get nothing for.
-  if not starts.is_empty() and steps < 4 * least_steps_per_quote * tender.parts.size {
-    return search.find(tender, starts, steps, seed)
+  if start is :awards(earlier) and steps < 4 * least_steps_per_quote * tender.parts.size {
+    return search.find(tender, earlier, steps, seed)
   }
 
   max_size = panels.max_size(tender)
   unit_values = tender.parts.map(part => tender.unit_value(part))
   var contest = Contest { max_size, unit_values, steps_left: steps, rng: random.new(seed) }
-  first = if starts.is_empty() {
-    contest.search(tender.without([:limit_in_all]), none, [], steps / 32)
-  } else {
-    contest.search(tender, none, starts, 0)
+  first = match start {
+    :sketch(_) => contest.search(tender.without([:limit_in_all]), none, [], steps / 32)
+    :awards(earlier) => contest.best_of(tender, earlier)
   }
 
   // Up to half of the budget goes on new panels, which is enough to try each change three times.
@@ -78,14 +69,14 @@ pub fn find(
 
   // A sketch is just one more entry. Under tight caps, those that came from it would share its
   // flaws.
-  for sketch in sketches {
-    panel = main_suppliers(tender, contest.search(tender, none, [sketch], 0), max_size)
+  if start is :sketch(some(sketch)) {
+    panel = main_suppliers(tender, contest.best_of(tender, [sketch]), max_size)
     contest.enter(tender, panel, sketch, min(heat, contest.steps_left / 4))
   }
 
   for _ in 0..(contest.steps_left - steps / 2) / heat {
-    (panel, start) = contest.next_panel(tender.suppliers.size) else break
-    contest.enter(tender, panel, start, heat)
+    (panel, units) = contest.next_panel(tender.suppliers.size) else break
+    contest.enter(tender, panel, units, heat)
   }
 
   var field = finalists
@@ -97,8 +88,9 @@ pub fn find(
   }
 
   winner = contest.entries[0]
-  award =
-    contest.search(tender, winner.panel, [winner.award.quantities()] + starts, contest.steps_left)
+  var last_starts: List<Quantities> = [winner.award.quantities()]
+  if start is :awards(earlier) { last_starts.extend(earlier) }
+  award = contest.search(tender, winner.panel, last_starts, contest.steps_left)
   runners_up = contest.entries[1..].map(entry => entry.award.quantities())
     + [first.quantities()]
     + contest.entries.filter_map(entry => split_among(tender, entry.panel))
@@ -132,6 +124,13 @@ fn Contest.search(
   found = search.find(tender, starts, steps, @rng.next(), panel)
   @steps_left -= found.steps_used
   found.award
+}
+
+// Does what `search.best_of` does, and draws a seed as the contest's other searches do.
+fn Contest.best_of(edit self, tender: Tender, found: [Quantities]) -> Award {
+  claim splits_tried() <= old @steps_left - @steps_left
+
+  @search(tender, none, found, 0)
 }
 
 fn Contest.enter(edit self, tender: Tender, panel: Panel, start: Quantities, steps: Size) {

@@ -7,14 +7,14 @@ import ./tenders { Limits, Part }
 test "finds the best award of a small tender with limits" {
   (parts, suppliers) = each((1, 5), (2, 3), (3, 2))
   tender = limited_tender(u64(each(40..80)), parts, suppliers)
-  expect find(tender, [], 20_000, 1).award.rank() == best_rank(tender)
+  expect find(tender, :sketch(none), 20_000, 1).award.rank() == best_rank(tender)
 }
 
 test "any budget is kept, and no ground is lost from a start" (seed: u64, steps: u8) {
   tender = limited_tender(seed, 3, 5)
-  start = find(tender, [], 2000, 1).award
+  start = find(tender, :sketch(none), 2000, 1).award
   too_much = List.filled(5, List.filled(3, 100))
-  found = find(tender, [too_much, start.quantities()], Int(steps) * 8, seed)
+  found = find(tender, :awards([too_much, start.quantities()]), Int(steps) * 8, seed)
   expect found.steps_used <= Int(steps) * 8 and found.award.rank() <= start.rank()
 }
 
@@ -38,7 +38,11 @@ test "chooses the best three of twelve suppliers, for more parts than one move c
     }
   }
 
-  award =
-    find(Tender.new(parts, suppliers, limits: Limits { max_suppliers: 3 }), [], 400_000, 0).award
+  award = find(
+    Tender.new(parts, suppliers, limits: Limits { max_suppliers: 3 }),
+    :sketch(none),
+    400_000,
+    0,
+  ).award
   expect award.is_complete() and award.cost().units == 100 * lowest
 }

@@ -6,7 +6,7 @@ import ./awards {
 import ./contests
 import ./coverage { serves_as_well }
 import ./moves { splits_tried }
-import ./search { Found }
+import ./search { Found, Start }
 import ./sketches { Sketched }
 import ./splits { all_from, is_all_from, is_split_by_caps, split_by_caps }
 import ./tenders { Policy, Tender, lifts_only }
@@ -55,7 +55,7 @@ fn Trial.new(tender: Tender, lifted: [Policy], first: Found, deciding_parts: Set
 
   var best = first.award.quantities()
   if not first.runners_up.is_empty() {
-    best = search.find(tender.without(lifted), [best] + first.runners_up, 0, 0).award.quantities()
+    best = search.best_of(tender.without(lifted), [best] + first.runners_up).quantities()
   }
 
   Trial { lifted, best, is_wide }
@@ -66,7 +66,7 @@ type Budget { left: Size, seed: u64, tries_panels: Bool }
 fn Budget.search(
   edit self,
   tender: Tender,
-  starts: [Quantities],
+  take start: Start,
   steps: Size,
   is_plain: Bool = false,
 ) -> Found {
@@ -75,23 +75,11 @@ fn Budget.search(
   claim splits_tried() <= old @left - @left <= steps
 
   found = if @tries_panels and not is_plain {
-    contests.find(tender, starts, steps, @seed)
+    contests.find(tender, start, steps, @seed)
   } else {
-    search.find(tender, starts, steps, @seed)
+    search.find(tender, start.quantities(), steps, @seed)
   }
 
-  @left -= found.steps_used
-  @seed +%= 1
-  found
-}
-
-fn Budget.search_first(edit self, tender: Tender, sketched: Sketched, steps: Size) -> Found {
-  require steps <= @left
-  claim is_lawful(tender, result.award) and states_every_gap(tender, result.award)
-  claim splits_tried() <= old @left - @left <= steps
-
-  if not @tries_panels { return @search(tender, sketched.starts, steps) }
-  found = contests.find(tender, [], steps, @seed, sketched.starts)
   @left -= found.steps_used
   @seed +%= 1
   found
@@ -152,7 +140,7 @@ pub fn make(tender: Tender, steps: Size = default_steps, seed: u64 = 0) -> Plan 
   var budget = Budget { left: steps, seed, tries_panels: tender.has_limits() }
   later_steps = if policies.is_empty() { 0 } else { steps / 5 * 3 }
   sketched = budget.sketch(tender, (steps - later_steps) / 4)
-  first = budget.search_first(tender, sketched, budget.left - later_steps)
+  first = budget.search(tender, :sketch(sketched.best), budget.left - later_steps)
   var award = first.award
 
   var trials = policies.map(policy => Trial.new(tender, [policy], first, sketched.deciding_parts))
@@ -251,16 +239,16 @@ fn run_pass(
     if trial.is_wide and pass == 0 {
       // A sketch is rough, so it gets a search of its own before it has to compete.
       sketched = budget.sketch(relaxed, share / 4)
-      polished = budget.search(relaxed, sketched.starts, share / 4, is_plain: true)
+      polished = budget.search(relaxed, :sketch(sketched.best), share / 4, is_plain: true)
       own_starts.push(polished.award.quantities())
     }
 
-    found = budget.search(relaxed, own_starts, budget.left - end, is_plain).award
+    found = budget.search(relaxed, :awards(own_starts), budget.left - end, is_plain).award
     trial.best = found.quantities()
     starts.push(found.quantities())
   }
 
-  budget.search(tender, starts, budget.left - later_steps).award
+  budget.search(tender, :awards(starts), budget.left - later_steps).award
 }
 
 // A pass may be too short to reach a policy's part, and what it gains for the award afterward hides
@@ -331,7 +319,7 @@ fn compare(
     panic("lifting a policy only allows more, but the award now has {breach}")
   }
 
-  var alternative = search.find(relaxed, [own.quantities()] + rivals, 0, 0).award
+  var alternative = search.best_of(relaxed, [own.quantities()] + rivals)
   if split is some(units) { alternative = better_of(relaxed, alternative, units) }
 
   wider_gaps = coverage.wider_gaps(alternative.coverage, own.coverage)

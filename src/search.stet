@@ -18,6 +18,19 @@ pub data Found {
   runners_up: List<Quantities> = [],
 }
 
+// What a search begins with.
+pub type Start =
+  | sketch(Quantities?)       // Nothing has been searched yet, and there may be a rough award.
+  | awards(List<Quantities>)  // Earlier searches found these. They needn't be lawful.
+
+pub fn Start.quantities(take self) -> List<Quantities> {
+  match take self {
+    :sketch(some(units)) => [units]
+    :sketch(none) => []
+    :awards(found) => found
+  }
+}
+
 const shortlist_size = 24
 const max_descents = 64  // Each one loads the whole award, which takes time but no steps.
 
@@ -68,6 +81,15 @@ pub fn find(
   var search = Search.new(tender, steps, seed, panel)
   units = search.run(starts)
   search.finish(tender, units)
+}
+
+// Only picks the best lawful award of these, or the empty one if that's better, and takes no steps.
+// A line that its quote or a cap doesn't allow is first cut down until it fits.
+pub fn best_of(tender: Tender, found: [Quantities]) -> Award {
+  claim awards.is_lawful(tender, result) and awards.states_every_gap(tender, result)
+  claim if succeeds { splits_tried() == 0 }
+
+  find(tender, found, steps: 0, seed: 0).award
 }
 
 // Looks near `start` for an award that's better than `rival`, and returns the better one. Both have

@@ -38,6 +38,18 @@ test "a search never loses ground from its start" (seed: u64, steps: u8) {
   expect find(tender, [too_much, start.quantities()], steps, 2).award.rank() <= start.rank()
 }
 
+test "the best of a list is the best lawful one, once its lines are cut down to fit" {
+  cheap = Supplier { ..bidder("Acme", Quote { price: 1, capacity: 10 }), minimum_order: 11 }
+  tender = Tender.new(
+    [Part { name: "seal", need: 10 }],
+    [cheap, bidder("Bell", Quote { price: 2, capacity: 10 })],
+  )
+
+  expect best_of(tender, [[[10], [0]], [[0], [9]]]).quantities() == [[0], [9]]
+  expect best_of(tender, [[[0], [12]], [[0], [9]]]).quantities() == [[0], [10]]
+  expect best_of(tender, []).quantities() == [[0], [0]]
+}
+
 // Bell's contract has been lifted. The 5 spare seals are what gets Acme's line to its break.
 test "a line is handed to a cheaper supplier without spoiling another line's price break" {
   breaks: List<PriceBreak> = [PriceBreak { from: 50, price: 1 }]

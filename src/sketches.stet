@@ -16,7 +16,7 @@ import ./splits { split_among }
 import ./tenders { Tender }
 
 pub data Sketched {
-  starts: List<Quantities>,  // The best lawful sketch. It's empty if none beat ordering nothing.
+  best: Quantities?,  // The best lawful sketch, unless none beat ordering nothing.
   steps_used: Size,
 
   // The best of the panels' splits by caps, if any could be placed. It's no start for a search,
@@ -81,7 +81,7 @@ pub fn find(tender: Tender, steps: Size, seed: u64) -> Sketched {
   }
 
   Sketched {
-    starts: if survey.best is some(units) { [units] } else { [] },
+    best: survey.best,
     steps_used: steps - survey.mover.steps_left,
     split: best_split(tender, edit survey.draft, survey.tried),
     deciding_parts: Set.of(
