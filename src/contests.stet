@@ -163,16 +163,17 @@ fn Contest.next_panel(edit self, supplier_count: Size) -> (Panel, Quantities)? {
     changes = (members.size + 1) * (supplier_count + 1)
     start = @rng.below(changes)
     for k in 0..changes {
-      // Either of these may be one past the end, which means nobody.
+      // The leaver or the newcomer may be one past the end, which means nobody.
       change = (start + k) % changes
-      (member, s) = (change / (supplier_count + 1), change % (supplier_count + 1))
-      if s < supplier_count and used.has(s) { continue }
-      size = members.size - Int(member < members.size) + Int(s < supplier_count)
-      if not 0 < size <= @max_size { continue }
-
+      leaver = members.get(change / (supplier_count + 1))
+      s = change % (supplier_count + 1)
       newcomer: Size? = if s < supplier_count { s } else { none }
-      panel = used.after(Change { leaver: members.get(member), newcomer })
-      if not @tried.has(panel) { return (panel, entry.award.quantities()) }
+      if newcomer is not none and used.has(s) { continue }
+
+      panel = used.after(Change { leaver, newcomer })
+      if 0 < panel.size() <= @max_size and not @tried.has(panel) {
+        return (panel, entry.award.quantities())
+      }
     }
   }
 
