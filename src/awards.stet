@@ -247,3 +247,26 @@ pub fn check(tender: Tender, units: Quantities) -> Award {
   for p in 0..tender.parts.size { parts.push(coverage.of_part(tender, checked, p)) }
   Award { orders: checked, coverage: parts }
 }
+
+// Returns the award for these quantities, if they're lawful and better than `award`.
+pub fn improvement(tender: Tender, award: Award, units: Quantities) -> Award? {
+  claim if result is some(other) {
+    is_lawful(tender, other) and states_every_gap(tender, other) and other.rank() < award.rank()
+  }
+
+  claim if may_award(tender, units) { (result else award).rank() <= check(tender, units).rank() }
+
+  other = check(tender, units) catch _ { return none }
+  if other.rank() < award.rank() { other } else { none }
+}
+
+pub fn better_of(tender: Tender, take award: Award, units: Quantities) -> Award {
+  claim if is_lawful(tender, old award) and states_every_gap(tender, old award) {
+    is_lawful(tender, result) and states_every_gap(tender, result)
+  }
+
+  claim result.rank() <= (old award).rank()
+  claim if may_award(tender, units) { result.rank() <= check(tender, units).rank() }
+
+  improvement(tender, award, units) else award
+}

@@ -14,7 +14,7 @@ import ./coverage { promised_units }
 import ./moves { splits_tried }
 import ./panels { Change, Panel }
 import ./search { Found, Start }
-import ./splits { split_among }
+import ./ready_made { split_among }
 import ./tenders { Tender }
 
 const finalists = 8

@@ -1,14 +1,15 @@
 // The library's entry point: finds an award for a tender, and what each policy adds to its cost.
 import ./amounts { Money }
 import ./awards {
-  Award, Gaps, Quantities, is_lawful, may_award, serves_every_part, states_every_gap, total_bill,
+  Award, Gaps, Quantities, better_of, is_lawful, may_award, serves_every_part, states_every_gap,
+  total_bill,
 }
 import ./contests
 import ./coverage { serves_as_well }
 import ./moves { splits_tried }
 import ./search { Found, Start }
 import ./sketches { Sketched }
-import ./splits { all_from, is_all_from, is_split_by_caps, split_by_caps }
+import ./ready_made { is_all_from, is_split_by_caps, split_by_caps }
 import ./tenders { Policy, Tender, lifts_only }
 
 pub const default_steps = 20_000_000
@@ -48,9 +49,10 @@ fn Trial.new(tender: Tender, lifted: [Policy], first: Found, deciding_parts: Set
   claim result.lifted == lifted
   claim if succeeds { splits_tried() == 0 }
 
-  is_wide = match lifted {
-    [:contract(_, p) | :part_cap(p) | :second_source(p) | :own_limit(p)] => deciding_parts.has(p)
-    else => true
+  is_wide = if lifted is [policy] and policy.part() is some(p) {
+    deciding_parts.has(p)
+  } else {
+    true
   }
 
   var best = first.award.quantities()
@@ -153,14 +155,13 @@ pub fn make(tender: Tender, steps: Size = default_steps, seed: u64 = 0) -> Plan 
       run_pass(tender, award, edit trials, edit budget, budget.left / (passes + 1 - pass), pass)
   }
 
-  // The splits come last, since a search that started from one would have no slack to move in.
-  for units in first.runners_up { award = better_of(tender, award, units) }
-  if sketched.split is some(units) { award = better_of(tender, award, units) }
-  split = split_by_caps(tender)
-  if split is some(units) { award = better_of(tender, award, units) }
-  award = with_one_supplier_floor(tender, award)
+  // These come last, since a search that started from a split by caps would have no slack.
+  var spares = first.runners_up
+  if sketched.split is some(units) { spares.push(units) }
+  award = ready_made.best(tender, award, spares)
   adjust_trials(tender, award, edit trials, edit budget)
 
+  split = split_by_caps(tender)
   var comparisons = List<Comparison>()
   for trial in trials {
     // What's lawful without one policy is also lawful without them all.
@@ -169,42 +170,6 @@ pub fn make(tender: Tender, steps: Size = default_steps, seed: u64 = 0) -> Plan 
   }
 
   Plan { award, comparisons, steps_used: steps - budget.left }
-}
-
-// Returns the award for these quantities if they're lawful and better, and otherwise `award`.
-fn better_of(tender: Tender, take award: Award, units: Quantities) -> Award {
-  claim if is_lawful(tender, old award) and states_every_gap(tender, old award) {
-    is_lawful(tender, result) and states_every_gap(tender, result)
-  }
-
-  claim result.rank() <= (old award).rank()
-  claim if may_award(tender, units) { result.rank() <= awards.check(tender, units).rank() }
-
-  other = awards.check(tender, units) catch _ { return award }
-  if other.rank() < award.rank() { other } else { award }
-}
-
-// Returns the best of `award` and those that order every need from one supplier.
-fn with_one_supplier_floor(tender: Tender, take award: Award) -> Award {
-  claim if is_lawful(tender, old award) and states_every_gap(tender, old award) {
-    is_lawful(tender, result) and states_every_gap(tender, result)
-  }
-
-  claim result.rank() <= (old award).rank()
-  claim every s in 0..tender.suppliers.size {
-    every units: Quantities {
-      if is_all_from(tender, s, units) and may_award(tender, units) {
-        result.rank() <= awards.check(tender, units).rank()
-      }
-    }
-  }
-
-  var best = award
-  for s in 0..tender.suppliers.size {
-    if all_from(tender, s) is some(units) { best = better_of(tender, best, units) }
-  }
-
-  best
 }
 
 // A trial may stumble on a saving that has nothing to do with its policy, which would then be
@@ -268,13 +233,8 @@ fn adjust_trials(tender: Tender, award: Award, edit trials: List<Trial>, edit bu
     effort_left -= own_effort
 
     // It's too late to change the award, and a saving that the policy allows isn't its cost.
-    if not improves_on(award, tender, found) { trial.best = found }
+    if awards.improvement(tender, award, found) is none { trial.best = found }
   }
-}
-
-fn improves_on(award: Award, tender: Tender, units: Quantities) -> Bool {
-  other = awards.check(tender, units) catch _ { return false }
-  other.rank() < award.rank()
 }
 
 // A wide trial needs a longer search than one for a single part. It grows with the number of

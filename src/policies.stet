@@ -12,6 +12,14 @@ pub type Policy =
   | limit_per_part
   | smallest_share
 
+// The part that this policy is about, if it's about just one.
+pub fn Policy.part(self) -> Size? {
+  match self {
+    :contract(_, p) | :part_cap(p) | :second_source(p) | :own_limit(p) => p
+    :supplier_cap(_) | :limit_in_all | :limit_per_part | :smallest_share => none
+  }
+}
+
 pub spec fn is_in_force(tender: Tender, policy: Policy) -> Bool {
   match policy {
     :contract(s, p) => s < tender.suppliers.size

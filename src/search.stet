@@ -144,12 +144,9 @@ fn Search.finish(self, tender: Tender, units: Quantities) -> Found {
 }
 
 fn Search.focus_on(edit self, lifted: [Policy]) {
-  match lifted {
-    [:contract(_, p) | :part_cap(p) | :second_source(p) | :own_limit(p)] =>
-      @focus = @draft.needs[p].offers
-    [:supplier_cap(s)] => @focus = @draft.accounts[s].offers
-    else => {}
-  }
+  [policy] = lifted else return
+  if policy.part() is some(p) { @focus = @draft.needs[p].offers }
+  if policy is :supplier_cap(s) { @focus = @draft.accounts[s].offers }
 }
 
 // A descent takes the first saving that it meets, which can shut out a larger one. So this makes

@@ -12,7 +12,7 @@ import ./greedy { honor_contracts, split_cheaply }
 import ./minimums
 import ./moves { Mover, splits_tried }
 import ./panels { Change, Panel }
-import ./splits { split_among }
+import ./ready_made { split_among }
 import ./tenders { Tender }
 
 pub data Sketched {

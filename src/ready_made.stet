@@ -1,9 +1,43 @@
 // Awards that need no search: the split by caps, and ordering every need from one supplier.
 import ./amounts { whole }
-import ./awards { Quantities }
+import ./awards { Award, Quantities, better_of, is_lawful, may_award, states_every_gap }
 import ./bids { Supplier }
 import ./panels { Panel }
 import ./tenders { Part, Tender }
+
+// Returns the best of `award`, the spare awards that a search has left over, and the two floors:
+// the split by caps, and each supplier's award for every need. Of those that tie, it's the first.
+pub fn best(tender: Tender, take award: Award, spares: [Quantities]) -> Award {
+  claim if is_lawful(tender, old award) and states_every_gap(tender, old award) {
+    is_lawful(tender, result) and states_every_gap(tender, result)
+  }
+
+  claim result.rank() <= (old award).rank()
+  claim every units: Quantities {
+    if is_split_by_caps(tender, units) and may_award(tender, units) {
+      result.rank() <= awards.check(tender, units).rank()
+    }
+  }
+
+  claim every s in 0..tender.suppliers.size {
+    every units: Quantities {
+      if is_all_from(tender, s, units) and may_award(tender, units) {
+        result.rank() <= awards.check(tender, units).rank()
+      }
+    }
+  }
+
+  var leader = award
+  for units in spares { leader = better_of(tender, leader, units) }
+  if split_by_caps(tender) is some(units) { leader = better_of(tender, leader, units) }
+
+  // Each of these is as large as a whole award, so they're made one at a time.
+  for s in 0..tender.suppliers.size {
+    if all_from(tender, s) is some(units) { leader = better_of(tender, leader, units) }
+  }
+
+  leader
+}
 
 // Says that the caps add up to 100%, and that each supplier gets exactly its cap's share of every
 // need. One that has no cap gets nothing.
@@ -59,7 +93,7 @@ pub spec fn is_all_from(tender: Tender, s: Int, units: Quantities) -> Bool {
 }
 
 // Orders every need from supplier s. It's none if s doesn't quote for them all.
-pub fn all_from(tender: Tender, s: Size) -> Quantities? {
+fn all_from(tender: Tender, s: Size) -> Quantities? {
   require s < tender.suppliers.size
   claim every units: Quantities {
     if is_all_from(tender, s, units) { result == units }
