@@ -4,19 +4,15 @@ import ./awards {
   Award, Gaps, Quantities, better_of, is_lawful, may_award, serves_every_part, states_every_gap,
   total_bill,
 }
-import ./contests
+import ./budgets { Budget }
 import ./coverage { serves_as_well }
 import ./moves { splits_tried }
-import ./search { Found, Start }
-import ./sketches { Sketched }
 import ./ready_made { is_all_from, is_split_by_caps, split_by_caps }
+import ./search
 import ./tenders { Policy, Tender, lifts_only }
+import ./trials { Trial }
 
 pub const default_steps = 20_000_000
-
-// The first sketches and search get two fifths of the budget. These passes over the policies share
-// the rest equally with `adjust_trials`.
-const passes = 3
 
 // How the award compares with the best that was found with some policies lifted.
 pub data Comparison {
@@ -34,77 +30,6 @@ pub data Plan {
   award: Award,
   comparisons: List<Comparison>,  // One for each policy, and then one for all if there are several.
   steps_used: Size,
-}
-
-// The search for an award with some policies lifted.
-data Trial {
-  lifted: List<Policy>,
-  best: Quantities,
-  is_wide: Bool,  // If true, lifting these may reshape the whole award, and not just one part.
-}
-
-// A policy may be all that keeps a supplier on the panel, or off it. A trial can be too short to
-// choose another, so it starts from the best of those that the first search tried.
-fn Trial.new(tender: Tender, lifted: [Policy], first: Found, deciding_parts: Set<Size>) -> Trial {
-  claim result.lifted == lifted
-  claim if succeeds { splits_tried() == 0 }
-
-  is_wide = if lifted is [policy] and policy.part() is some(p) {
-    deciding_parts.has(p)
-  } else {
-    true
-  }
-
-  var best = first.award.quantities()
-  if not first.runners_up.is_empty() {
-    best = search.best_of(tender.without(lifted), [best] + first.runners_up).quantities()
-  }
-
-  Trial { lifted, best, is_wide }
-}
-
-type Budget { left: Size, seed: u64, tries_panels: Bool }
-
-fn Budget.search(
-  edit self,
-  tender: Tender,
-  take start: Start,
-  steps: Size,
-  is_plain: Bool = false,
-) -> Found {
-  require steps <= @left
-  claim is_lawful(tender, result.award) and states_every_gap(tender, result.award)
-  claim splits_tried() <= old @left - @left <= steps
-
-  found = if @tries_panels and not is_plain {
-    contests.find(tender, start, steps, @seed)
-  } else {
-    search.find(tender, start.quantities(), steps, @seed)
-  }
-
-  @left -= found.steps_used
-  @seed +%= 1
-  found
-}
-
-fn Budget.sketch(edit self, tender: Tender, steps: Size) -> Sketched {
-  require steps <= @left
-  claim splits_tried() <= old @left - @left <= steps
-
-  sketched = sketches.find(tender, steps, @seed)
-  @left -= sketched.steps_used
-  sketched
-}
-
-fn Budget.adjust(edit self, tender: Tender, award: Award, trial: Trial, steps: Size) -> Quantities {
-  require steps <= @left
-  claim splits_tried() <= old @left - @left <= steps
-
-  relaxed = tender.without(trial.lifted)
-  found = search.adjust(relaxed, trial.lifted, award.quantities(), trial.best, steps, @seed)
-  @left -= found.steps_used
-  @seed +%= 1
-  found.award.quantities()
 }
 
 pub fn make(tender: Tender, steps: Size = default_steps, seed: u64 = 0) -> Plan uses nothing {
@@ -138,115 +63,21 @@ pub fn make(tender: Tender, steps: Size = default_steps, seed: u64 = 0) -> Plan 
     result.comparisons[tender.policies().size].lifted == tender.policies()
   }
 
+  // Three fifths of the steps are kept for the policies' trials, if there are any.
   policies = tender.policies()
-  var budget = Budget { left: steps, seed, tries_panels: tender.has_limits() }
-  later_steps = if policies.is_empty() { 0 } else { steps / 5 * 3 }
-  sketched = budget.sketch(tender, (steps - later_steps) / 4)
-  first = budget.search(tender, :sketch(sketched.best), budget.left - later_steps)
-  var award = first.award
+  trial_steps = if policies.is_empty() { 0 } else { steps / 5 * 3 }
+  var budget = Budget.new(tender, steps, seed)
+  opening = budget.open(tender, steps - trial_steps)
 
-  var trials = policies.map(policy => Trial.new(tender, [policy], first, sketched.deciding_parts))
-  if policies.size > 1 {
-    trials.push(Trial.new(tender, policies, first, sketched.deciding_parts))
-  }
-
-  for pass in 0..passes {
-    award =
-      run_pass(tender, award, edit trials, edit budget, budget.left / (passes + 1 - pass), pass)
-  }
+  var all_trials = trials.list(tender, policies, opening)
+  searched = trials.run_passes(tender, opening.award, edit all_trials, edit budget)
 
   // These come last, since a search that started from a split by caps would have no slack.
-  var spares = first.runners_up
-  if sketched.split is some(units) { spares.push(units) }
-  award = ready_made.best(tender, award, spares)
-  adjust_trials(tender, award, edit trials, edit budget)
+  award = ready_made.best(tender, searched, opening.spares())
+  trials.adjust(tender, award, edit all_trials, edit budget)
 
-  split = split_by_caps(tender)
-  var comparisons = List<Comparison>()
-  for trial in trials {
-    // What's lawful without one policy is also lawful without them all.
-    rivals = if trial.lifted.size > 1 { trials.map(other => other.best) } else { [trial.best] }
-    comparisons.push(compare(tender, award, trial.lifted, rivals, split))
-  }
-
+  comparisons = compare_all(tender, award, all_trials)
   Plan { award, comparisons, steps_used: steps - budget.left }
-}
-
-// A trial may stumble on a saving that has nothing to do with its policy, which would then be
-// blamed for the luck. So a pass ends by offering what the trials found to the real award, and
-// returns that.
-fn run_pass(
-  tender: Tender,
-  award: Award,
-  edit trials: List<Trial>,
-  edit budget: Budget,
-  steps: Size,
-  pass: Int,
-) -> Award {
-  claim is_lawful(tender, result) and states_every_gap(tender, result)
-  claim splits_tried() <= old budget.left - budget.left
-  claim trials.size == (old trials).size
-    and every at, trial in trials { trial.lifted == (old trials)[at].lifted }
-
-  later_steps = budget.left - steps
-  trial_steps = steps - steps / 4
-  trial_count = trials.size
-  total_effort = trials.sum(trial => trial.effort(trial_count))
-  var starts: List<Quantities> = [award.quantities()]
-  for edit trial in trials {
-    share = trial_steps / total_effort * trial.effort(trial_count)
-
-    // A contest's short searches seldom open one more account, which is what lifting this allows.
-    is_plain = trial.lifted is [:limit_in_all] and pass > 0
-    relaxed = tender.without(trial.lifted)
-    end = budget.left - share
-    var own_starts: List<Quantities> = [trial.best, award.quantities()]
-    if trial.is_wide and pass == 0 {
-      // A sketch is rough, so it gets a search of its own before it has to compete.
-      sketched = budget.sketch(relaxed, share / 4)
-      polished = budget.search(relaxed, :sketch(sketched.best), share / 4, is_plain: true)
-      own_starts.push(polished.award.quantities())
-    }
-
-    found = budget.search(relaxed, :awards(own_starts), budget.left - end, is_plain).award
-    trial.best = found.quantities()
-    starts.push(found.quantities())
-  }
-
-  budget.search(tender, :awards(starts), budget.left - later_steps).award
-}
-
-// A pass may be too short to reach a policy's part, and what it gains for the award afterward hides
-// as much of a trial's saving. So each trial ends with a search that starts from the final award.
-fn adjust_trials(tender: Tender, award: Award, edit trials: List<Trial>, edit budget: Budget) {
-  claim splits_tried() <= old budget.left - budget.left
-  claim trials.size == (old trials).size
-    and every at, trial in trials { trial.lifted == (old trials)[at].lifted }
-
-  trial_count = trials.size
-  var effort_left = trials.sum(trial => trial.effort(trial_count))
-  for edit trial in trials {
-    own_effort = trial.effort(trial_count)
-    share =
-      budget.left.mul_div(own_effort, effort_left, :floor) else panic("a share is at most all")
-    found = budget.adjust(tender, award, trial, share)
-    effort_left -= own_effort
-
-    // It's too late to change the award, and a saving that the policy allows isn't its cost.
-    if awards.improvement(tender, award, found) is none { trial.best = found }
-  }
-}
-
-// A wide trial needs a longer search than one for a single part. It grows with the number of
-// trials, so that hundreds of small ones can't crowd it out.
-fn Trial.effort(self, trial_count: Size) -> Int {
-  if not @is_wide {
-    1
-  } else if @lifted is [:limit_in_all] {
-    3 * (3 + trial_count / 5)
-  } else {
-    3 + trial_count / 5
-  }
 }
 
 // Says that the added cost is the difference from an award that could really be placed, and that
@@ -262,6 +93,25 @@ pub spec fn is_backed(comparison: Comparison, tender: Tender, award: Award) -> B
             != serves_as_well(relaxed, comparison.alternative.orders, award.orders, p)
         }
     }
+}
+
+fn compare_all(tender: Tender, award: Award, all_trials: [Trial]) -> List<Comparison> {
+  claim result.size == all_trials.size
+  claim every at, comparison in result {
+    is_backed(comparison, tender, award) and comparison.lifted == all_trials[at].lifted
+  }
+
+  claim if succeeds { splits_tried() == 0 }
+
+  split = split_by_caps(tender)
+  var comparisons = List<Comparison>()
+  for trial in all_trials {
+    // What's lawful without one policy is also lawful without them all.
+    rivals = if trial.lifted.size > 1 { all_trials.map(other => other.best) } else { [trial.best] }
+    comparisons.push(compare(tender, award, trial.lifted, rivals, split))
+  }
+
+  comparisons
 }
 
 fn compare(
