@@ -1,63 +1,77 @@
 # Splitting an order among suppliers
 
-A library, and a small command, that award a factory's yearly purchases among competing suppliers.
-Given the needs and the quotes, it searches within a step budget for a cheap award, and prints the
-orders, anything that's left uncovered, and what each policy adds to the cost.
+This program helps a buyer to award a factory's yearly purchases among competing suppliers. You give it
+your needs and their quotes. It searches for a cheap award that honors your contracts, keeps a second
+source for each critical part and stays within your caps and limits. It then prints the orders, anything
+that they leave uncovered, and what each of those *policies* adds to the cost. It's a library with a
+small command.
+
+## Running it
+Build the program, and give it a JSON file:
 
     stet build
-    tmp/main examples/factory.json
-    tmp/main examples/factory.json --steps 1000000 --seed 2
+    tmp/main examples/small.json
 
-The example has six suppliers. Its report ends like this:
+Here is that file, which you can copy and fill with your own parts and quotes. Gears are critical, so
+they need two sources, and a contract promises Bell 20% of the seals.
+
+    {
+      "parts": [
+        {"name": "Gear", "need": 1000, "critical": true},
+        {"name": "Seal", "need": 500}
+      ],
+      "suppliers": [
+        {"name": "Acme", "freight": 50, "quotes": {
+          "Gear": {"price": 10, "capacity": 2000, "pack_size": 100},
+          "Seal": {"price": 2, "capacity": 1000}}},
+        {"name": "Bell", "quotes": {
+          "Gear": {"price": 11, "capacity": 2000},
+          "Seal": {"price": 2.5, "capacity": 1000, "promised_share": 20}}}
+      ]
+    }
+
+After a few seconds, it prints an order from Acme for 900 gears and 400 seals, and one from Bell for 100
+of each. They cost 11,200.00 in all, and the report ends like this:
 
     Every need is covered, every contract is honored, and every critical part has a second source.
 
     What each policy adds to the cost
-      Policy                            Adds about
-      Share cap on Ashby                    576.67
-      Contract with Dalton for Housing    1,108.10
-      Share cap on Eastgate                   0.00
-      Second source for Bearing              88.75
-      Share cap for Shaft seal              468.05
-      Second source for Motor                 0.00
-      All of these together               3,811.95
+      Policy                       Adds about
+      Contract with Bell for Seal       50.00
+      Second source for Gear           100.00
+      All of these together            150.00
 
     This is the best found in 20,000,000 steps. A better award may exist.
-    A policy shown at 0.00 may still have a cost: no saving was found without it.
+
+[examples/factory.json](examples/factory.json) is a fuller example, with six suppliers, price breaks,
+discounts and caps. `--steps` sets the search's budget, and another `--seed` makes it search differently.
+The same file, budget and seed always give the same answer.
+
+    tmp/main examples/factory.json --steps 1000000 --seed 2
 
 The exit code is 0 for a complete award, and 1 for one that leaves a need uncovered, a contract short
 or a critical part without a second source. It's 2 for bad input, and 3 if output was lost.
 
-## The orders as CSV
-`--csv` prints the orders for a purchasing system to import, in place of the report. They're the award
-that the report gives for the same file, `--steps` and `--seed`.
-
-    tmp/main examples/factory.json --csv > orders.csv
-
-That file begins:
+### The orders as CSV
+`tmp/main examples/small.json --csv` prints the same award for a purchasing system to import, in place
+of the report. The exit codes are the same.
 
     supplier,kind,part,packs,units,price,amount
-    Ashby,goods,Bearing,152,7600,3.8500,29260.00
-    Ashby,goods,Motor,41,246,118.0000,29028.00
-    Ashby,goods,Housing,70,1680,15.4000,25872.00
-    Ashby,discount,,,,,-4208.00
-    Ashby,freight,,,,,1474.00
+    Acme,goods,Gear,9,900,10.0000,9000.00
+    Acme,goods,Seal,400,400,2.0000,800.00
+    Acme,freight,,,,,50.00
+    Bell,goods,Gear,100,100,11.0000,1100.00
+    Bell,goods,Seal,100,100,2.5000,250.00
 
 Suppliers and parts come in the input's order. A supplier has a `goods` row for each part that it gets,
-with the price of one unit after any break. Then come its discount and all its freight, each unless it's
-0.00. Its amounts add up to its total in the report.
-
-The text is UTF-8, and each row ends with a line feed. Names are spelled as in the input, and quoted only
-if they have a comma or a double quote. So a spreadsheet may take one that starts with `=` for a formula.
-
-The exit codes are the same. **An award that falls short still has its rows printed**, and the report's
-"What this award lacks" goes to standard error, so look there before you import them.
-**`--csv` doesn't point surplus out.** It's in the units, and only the report's "Needs" table shows it.
+with the price of one unit after any break. Then come a negative `discount` row and a `freight` row for
+all its freight, each unless it's 0.00. The text is UTF-8, and each row ends with a line feed. Names are
+spelled as in the input, and quoted only if they have a comma or a double quote.
 
 ## The input
-It's a JSON file like [examples/factory.json](examples/factory.json), or `-` for standard input.
-Quantities are in units, prices are for one unit, and shares are percentages. The fields in bold are
-required, and an unknown field is refused. A refusal for a mistake inside a quote names its part.
+The input is a JSON file, or `-` for standard input. Quantities are in units, prices are for one unit,
+and shares are percentages. The fields in bold are required, and an unknown field is refused. A refusal
+for a mistake inside a quote names its part.
 
 | In | Field | Meaning |
 |-|-|-|
@@ -81,21 +95,12 @@ required, and an unknown field is refused. A refusal for a mistake inside a quot
 | | breaks | A list of `{"from", "price"}`. From that many units, they all have that price |
 | | promised_share | How much of the need an existing contract promises to this supplier |
 
-"Goods" means their cost after price breaks, and before the discount and freight. [NOTES.md](NOTES.md)
-says what gives way when policies conflict.
+"Goods" means their cost after price breaks, and before the discount and freight.
 
-### Surplus
-**Surplus has no limit where a need or a policy calls for it.** To cover one last unit, honor a contract
-or get a second source, the award may fill a supplier's whole minimum order with parts that you don't
-need. And of two awards that tie, either may be given, even one with surplus: if 100 units at a price
-break cost the same as the 80 that you need, you may get 100.
-
-### Limits on how finely it's split
 The two `max_suppliers` fields, `max_suppliers_per_part` and `smallest_share` are the *limits*. A limit
-on suppliers is a whole number, 1 or more, and even one unit makes a supplier count. Like a cap, a limit
-never gives way, and the report states whatever it leaves short. Each has a row in the policies' table.
-With `"max_suppliers": 3`, `"max_suppliers_per_part": 2` and `"smallest_share": 10`, the example costs
-188,839.25, and "Limit on suppliers in all" adds 2,817.45 of that.
+on suppliers is a whole number, 1 or more, and even one unit makes a supplier count. Caps and limits never
+give way, and the report states whatever they leave short. [NOTES.md](NOTES.md) says what does give way
+when policies conflict, and has the finer rules.
 
 ### A part's value
 A supplier's cap, and "Share of needs" in the report, add up different parts by their values:
@@ -106,91 +111,51 @@ A supplier's cap, and "Share of needs" in the report, add up different parts by 
   less than the need, half of what they offer is used in its place.
 - A part with no such quote has a value of zero.
 
-Nothing else affects a value, so no limit changes one, and nor does lifting a policy. The rule has two
-weaknesses. **The share isn't one of money spent**, so a supplier may get more of your spending than
-its cap. And a quote still counts if only a cap, a limit or its supplier's minimum order keeps it out,
-so a low quote of that kind for half of the need does lower the part's value.
+Nothing else affects a value, so no limit changes one, and nor does lifting a policy.
 
-## How far to trust the figures
-The search doesn't promise the cheapest award, or that a gap can't be closed. If one surprises you,
-try more steps or another seed. A step tries one new split of one part, and the budget covers the
-policies' searches too.
+## Before you act on an award
+- **An award that falls short still has its CSV rows printed.** The exit code is 1, and the report's
+  "What this award lacks" goes to standard error, so look there before you import the rows.
+- **Surplus has no limit where a need or a policy calls for it.** To cover one last unit, honor a contract
+  or get a second source, the award may fill a supplier's whole minimum order with parts that you don't
+  need. Of two awards that tie, you may get either, even the one with surplus.
+- **`--csv` doesn't point surplus out.** It's in the units, and only the report's "Needs" table shows it.
+- **A spreadsheet may take a name in the CSV for a formula**, if it starts with `=`.
+- **A supplier's cap isn't a share of the money spent**, so a supplier may get more of your spending than
+  its cap. A quote also counts toward a part's value when only a cap, a limit or a minimum order keeps it
+  out. So a low quote of that kind for half of the need lowers the value.
+- **A policy's cost is an estimate.** It's the difference from the best award that was found with only
+  that policy lifted, so the costs needn't add up. The error can be more than the policy's whole cost, and
+  **0.00 means only that no saving was found**. If two policies each keep the same supplier, its freight
+  shows only in "All of these together".
+- **A policy's figure may come from giving something up.** When your award falls short, the one that it's
+  compared with may have a *wider gap* on a part. That is, it leaves more of the part uncovered, is shorter
+  on one of its contracts, or lacks more of its sources. Lifted policies don't count. The row's note then
+  ends like `without it, a wider gap on Motor and 2 more`, which names the first such part in the file.
 
-It starts with *sketches*. Each takes one set of suppliers, buys every part from the cheapest of them,
-and then lifts them to their minimum orders. The best sketch is improved a few parts at a time. On any
-budget, the award is also compared with ordering every need from one supplier, rounded up to whole packs
-and to the quote's minimum units, and is **never worse than that** if you could place it.
+## What the search can still miss
+The search doesn't promise the cheapest award, or that a gap can't be closed. If an award or a figure
+surprises you, try more steps and several seeds. A step tries one new split of one part, and the budget
+covers the policies' searches too. The default takes about 10 seconds for six suppliers and 200 parts.
+Time and memory grow with parts times policies, even with `--csv`, so thousands of each can take minutes
+and gigabytes.
 
-The default budget takes about 10 seconds or less for six suppliers and up to 200 parts, with or without
-limits. Time and memory then grow with parts times policies: 2,000 parts with 1,000 policies took a
-minute and 950 MB, and about 80 seconds with limits.
-
-### What the search can still miss
-- **The best set of suppliers.** Sets are compared by their sketches, which don't aim for discounts or buy
-  surplus to reach a break. With more than ten suppliers, or thousands of parts, only some are tried.
-- **A cover.** With up to ten suppliers, no minimum orders and no policy but `max_suppliers`, the default
-  budget covers every need whenever some allowed set can. Beyond that it only tries.
-- **A minimum order** that can only just be reached, or the cheapest way to reach it. In the tests, a
-  minimum that's 0.1% under a planted order is reached on up to 1,000 parts, past price breaks, caps
-  and a limit per part. A smaller budget or a larger tender may shut the supplier out, or buy surplus.
-- **The last units under tight caps**, as below. It may then pay one more supplier's freight to cover them.
-- **Savings that need several parts to move at once**, in the award or in a policy's figure.
-
-### Tight caps
-Suppliers' caps that add up to exactly 100% leave no slack. So the award is also compared with the
-*split by caps*, which gives each capped supplier exactly its cap's share of every need, and the better
-one is kept. That helps only if you could place that split: every share has to be a whole number of
-packs, within the capacities, the minimums, the parts' caps and the limits. **In other tight tenders,
-the search may still leave a pack uncovered that could be bought**, as when a share isn't whole or the
-caps add up to just over 100%. The same split is tried for smaller sets whose caps add up to 100%, such
-as any two suppliers that are capped at 50%.
-
-### Policies' figures
-A policy's cost is the difference from the best award that was found with only that policy lifted. So
-the costs needn't add up, and each is an estimate. On made-up tenders of 30 and 200 parts, changing
-the seed moved the total by up to 0.2%. On four of 40 parts with caps and discounts, a policy's cost
-differed from that of far longer searches by about 0.03% of the total on average, and by up to 0.7%.
-That can be more than the policy's whole cost, so **0.00 means that no saving was found**: about one
-in ten of the policies that cost over 0.02% of the total was shown so. The savings that get missed
-are mostly those that need several parts to move together. Before you act on a figure, try more steps
-and several seeds.
-
-A policy that's the only reason to use a supplier is charged with that supplier's freight. On 16 tenders
-with every kind of term, a contract that cost 3% to 4% of the total was shown too low by at most 0.85% of
-the total. If two policies each keep the same supplier, neither is charged with it, and the freight shows
-only in "All of these together".
-
-When your award falls short, the one that it's compared with may fall short elsewhere. It has a *wider
-gap* on a part if it leaves more of that part uncovered, is shorter on one of its contracts, or lacks more
-of its sources. Lifted policies don't count. The row's note then ends like `without it, a wider gap on
-Motor and 2 more`, which names the first such part in the file. **Some of that figure may come from
-giving those parts up.** In the library, they're the comparison's `wider_gaps`.
-
-### With limits
-Any limit makes the search try many sets of suppliers briefly, and spend longer on the best. So a limit
-that makes no difference can still change the award, and may even make it a little cheaper.
-
-slow/panels.py compares the award with the best from trying each allowed set in turn, where every set
-gets a short search and the best four get the whole budget. It makes up 28 tenders of six suppliers and
-40 to 200 parts, with `max_suppliers` from 2 to 5, and runs each with two seeds:
-
-| Tenders | Runs | Cost above that best | Gaps |
-|-|-|-|-|
-| Every need can be met | 28 | At most 0.15% | None |
-| Caps, capacities and contracts leave gaps | 28 | At most 0.29% | Wider in 7 runs, by at most 0.04% of the uncovered units |
-
-Two other runs covered a few more units than that best, but lacked one or two more second sources.
-
-The figures below were measured before the search had sketches, and haven't been measured again.
-
-Further trials found one weak spot: **a set of suppliers whose caps add up to exactly 100%**, such as any
-two that are capped at 50%. That set's split by caps is tried too, but one of 16 runs was 1% dearer than
-the best, and four left a unit uncovered that could be bought. With 30 suppliers, only some sets can be
-tried, and the seed moved the total by up to 1%.
-
-A policy's cost is rougher when lifting it would change the set of suppliers. The worst figure seen for
-"Limit on suppliers in all" was too low by 0.75% of the total, and it showed 0.00 for savings of up to
-0.3%.
+- **It may miss the best set of suppliers.** It compares sets by rough sketches, which don't aim for
+  discounts or price breaks. With more than ten suppliers, or thousands of parts, it tries only some sets.
+- **It may leave a need uncovered that could be bought.** With up to ten suppliers, no minimum orders and no
+  policy but `max_suppliers`, the default budget covers every need whenever some allowed set can. Beyond
+  that it only tries.
+- **It may miss a minimum order that can only just be reached**, or the cheapest way to reach it. It then
+  shuts the supplier out, or buys surplus.
+- **It may miss the last units under tight caps**, or pay one more supplier's freight to cover them. Caps
+  are tight when all of them, or those of a set that the limits allow, add up to 100% or just over. Where
+  they add up to exactly 100%, it also tries the *split by caps*, which gives each supplier its cap's share
+  of every need. That helps only if those shares are whole packs and break no other rule.
+- **It may miss a saving that needs several parts to move at once**, in the award or in a policy's figure.
+  A figure is roughest when lifting the policy would change the set of suppliers, so "Limit on suppliers
+  in all" may be too low.
+- **Any limit changes how it searches.** So a limit that makes no difference can still change the award,
+  and may even make it a little cheaper.
 
 ## The library
 ```stet
@@ -223,15 +188,12 @@ so ask `plan.award.is_complete()`, or get them in words from `reports.gaps_secti
 `tenders.from_json` reads a tender, and `awards.check` prices quantities that you chose yourself, or
 says which rule or limit they break. To set limits, pass `Tender.new` something like
 `limits: tenders.Limits { max_suppliers: 3, smallest_share: 10 }`, or give a Part its `max_suppliers`.
-The search is in `sketches`, `minimums`, `panels`, `search`, `moves` and `drafts`, and its answers go
-through that same check.
+A plan's `comparisons` have each policy's `added_cost`, and the parts that have `wider_gaps`.
 
-## What's proved
+## What's proved, and what's only tested
 The proofs are about the plan's figures, once the file and the options have been read. They cover the
-calls that return. Printing those figures, in the report or as CSV, is only tested.
-
-**It isn't proved that the award is cheap, that it covers all that could be covered, or that a policy's
-cost is near the truth,** apart from the two floors below.
+calls that return. **It isn't proved that the award is cheap, that it covers all that could be covered,
+or that a policy's cost is near the truth,** apart from the two floors below.
 
 The search's moves aren't proved to be lawful. These rules are **checked on every call**, and the
 program stops if one is broken. It's proved that the check passes just the awards that meet them:
@@ -242,61 +204,54 @@ program stops if one is broken. It's proved that the check passes just the award
   smallest share.
 
 These are **proved** of every plan:
-- Each part's value follows the rule above. A quote that the rule ignores changes no value, whatever
-  its price, and nor does lifting a policy.
-- A part's limit on suppliers is its own if it has one, and otherwise the general one, where 1 means 2
-  for a critical part. No critical part's is 1.
+- Each part's value, and its limit on suppliers, follow the rules above. No ignored quote or lifted policy
+  changes a value. No two parts, and no two suppliers, have exactly the same name.
 - A price break or a discount is applied only if its threshold is reached, and then the best one is.
 - Each order's goods, discount, freight and total are right to the cent, and so is the award's cost.
   No order's total is negative, and a supplier that gets nothing charges nothing.
-- The award records each part's uncovered units, the units that each contract is short, and the
-  sources that a critical part lacks.
-- The award counts as complete just when its orders cover every need, honor every contract and give
-  every critical part two sources. Just then, the report's section on gaps says "Every need is
-  covered". The command exits with 0 for a complete award and 1 for any other, unless output was lost.
-- If the suppliers' caps add up to exactly 100% and the split by caps could be placed within the
-  limits, the award is no worse than it, by contracts, cover, second sources and then cost. That holds
-  for any budget and seed.
-- In the same way, the award is no worse than ordering every need from any one supplier, if you could
-  place that.
-- Every policy, and so every limit, gets one cost. If there are several, there's also one for them all.
-- A policy's cost is the difference from an award that you could really place with just that policy
-  lifted. That may be the same award, which gives 0.00. Lifting a part's own limit on suppliers frees
-  that part of the general one too.
-- Each comparison lists just the parts on which that other award has a wider gap than yours. The note
-  that's printed from the list is only tested.
-- The search ends, and tries no more splits than its budget, counting the policies' searches. That
-  isn't a limit on time: setting up each search, loading a whole award and checking one take no steps.
-- No two parts, and no two suppliers, have exactly the same name.
+- The award records every uncovered unit, short contract and missing source. It's complete just when
+  there's none, and just then does the report's section on gaps say "Every need is covered". The command
+  exits with 0 for a complete award and 1 for any other, unless output was lost.
+- On any budget and seed, the award is no worse than two floors, by contracts, cover, second sources and
+  then cost. One is the split by caps, when all the suppliers' caps add up to exactly 100%. The other is
+  ordering every need from any one supplier. Each counts only if you could place it.
+- Every policy gets one cost, and if there are several, so do they all together. A cost is the difference
+  from an award that you could really place with just that lifted, which may be the same award. The plan
+  lists just the parts on which that award has a wider gap than yours.
+- The search ends, and tries no more splits than its budget. That isn't a limit on time, since setting up
+  a search, loading a whole award and checking one take no steps.
 - The rows that are worked out for the CSV have one `goods` row for each line that's ordered, with its
-  units and its amount, and no other `goods` row. A supplier's rows add up to its total, to the cent.
-- With `--csv`, if the award isn't complete, the command writes the report's section on gaps to standard
-  error, or else exits with 3. That the section lists every gap is only tested.
+  units and its amount, and no other. A supplier's rows add up to its total, to the cent. With `--csv`, an
+  incomplete award's section on gaps is written to standard error, or else the command exits with 3.
 
-The compiler checks that making a plan uses no clock, file or outside randomness, so the same input,
-budget and seed give the same answer.
+The compiler also checks that making a plan uses no clock, file or outside randomness.
 
 These are **only tested**:
-- The search finds a good award, and honors contracts and second sources where it can. It matches
-  exact answers on small tenders with every kind of rule, and on 40 and 60 parts without discounts,
-  minimum orders or suppliers' caps. With limits, test/limits.py does the same on 40 and 200 parts, and
-  checks each policy's figure there to 0.1% of the total.
-- It reaches hard minimum orders, pays no needless freight, and charges a policy with the freight that
-  only it calls for. test/by_hand.py has cases that were worked out by hand, and test/planted.py draws
-  tenders of each kind around a known award. slow/large_tenders.sh runs them with more seeds and parts.
-- Some allowed set of up to ten suppliers is found to cover every need, if there is one and there are no
-  minimum orders or other policies.
-- A policy's cost is close to the truth, its note on gaps is right, and it's never said to make the
-  award better. test/policy_costs.py compares the figures with exact answers on those tenders of 40
-  parts. With every kind of term, it can only compare them with this program's own longer searches.
-  On up to 500 parts, test/plain_savings.py checks that no figure is below what handing one printed
-  line to another supplier would save.
+- The search finds a good award, and honors contracts and second sources where it can. It's compared with
+  exact answers on small tenders of every kind, and on up to 200 parts where only freight and limits tie
+  the parts together. On larger tenders, it has to match awards that were planted or worked out by hand.
+- It covers every need if some allowed set of up to ten suppliers can, as described above.
+- A policy's cost is close to the truth, and its printed note on gaps is right. On large tenders with
+  discounts and caps, it's compared only with longer searches, and with moving one line by hand.
 - The search's answer always passes the check, and no accepted tender overflows.
-- Reading the input, refusing bad input, and naming the part of a quote that's wrong. Which limit, part
-  and supplier the check's refusal names.
-- The printed report, with its list of gaps, its shares and its warning about 0.00. test/support/audit.py takes
-  the quantities from it, and works out every other row independently. In the policies' table it checks
-  the names and the signs, since the awards behind those figures aren't printed.
-- The CSV's text: its order, names, packs, prices, discount and freight rows, quoting and number formats,
-  and that it's the report's award. test/csv_orders.py retypes the printed report, compares that with it
-  byte for byte, and adds it up.
+- The input is read correctly, and bad input is refused with the right names.
+- The report is printed correctly, with all its gaps and warnings. An independent audit takes its
+  quantities and works out every other row, though of the policies' figures it checks only the signs.
+- The CSV's text is correct, and is the same award as the report's.
+
+## Working on the code
+`plans.make` runs the stages in order, and is the place to start reading.
+
+| Modules in src/ | Their job |
+|-|-|
+| `tenders`, `bids`, `values`, `amounts` | They describe the problem. `policies` and `tender_files` are parts of `tenders` |
+| `awards`, `orders`, `coverage` | They check and price every award, whatever proposed it |
+| `budgets`, `trials`, `ready_made` | They share out the steps, search without each policy, and apply the floors |
+| `sketches`, `greedy`, `minimums` | They find a rough first award, among many sets of suppliers (`panels`) |
+| `search`, `moves`, `drafts` | They improve an award, a few parts at a time |
+| `contests` | Under limits, it gives several sets of suppliers a search each |
+| `reports`, `exports`, `main` | They print the plan |
+
+`stet prove` checks the proofs, and `stet test --scripts` runs the tests. The scripts in test/ try the built
+program, and share the helpers and the audit in test/support/. Those in slow/ take many minutes, and are
+run by hand, as in `PROGRAM=tmp/main slow/panels.py`.

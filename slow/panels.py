@@ -1,8 +1,8 @@
 #!/usr/bin/env python3
 """Compares the award under limits with the best from trying each allowed set of suppliers in turn.
 
-Run it as `PROGRAM=tmp/main slow/panels.py`. It takes about ten minutes, and prints what README.md
-reports. Every set gets a short search, and the best four then get the whole default budget.
+Run it as `PROGRAM=tmp/main slow/panels.py`. It takes about ten minutes, and prints a line for each run.
+Every set gets a short search, and the best four then get the whole default budget.
 """
 import copy
 import itertools

@@ -15,6 +15,8 @@ expect() {
   fi
 }
 
+expect 0 'Total     11,200.00' "$PROGRAM" "$(dirname "$0")/../examples/small.json"
+
 example="$(dirname "$0")/../examples/factory.json"
 expect 0 'Every need is covered' "$PROGRAM" "$example"
 expect 1 'Motor: the need is uncovered by 750 units' "$PROGRAM" "$example" --steps 0
